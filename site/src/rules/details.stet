@@ -51,6 +51,16 @@ pub type Detail =
   | temper(Temper)
   | skin(Skin)
 
+pub fn Detail.topic(self) -> Topic {
+  match self {
+    :street(_) | :bank(_) => :street
+    :trade(_) | :calling(_) => :trade
+    :pet(_) | :coat(_) => :pet
+    :trouble(_) | :circle(_) => :trouble
+    :temper(_) | :skin(_) => :temper
+  }
+}
+
 pub fn exact_detail(situation: Situation, topic: Topic) -> Detail {
   match topic {
     :street => :street(situation.street)

@@ -10,7 +10,7 @@ pub data Forecast { sure: List<House>, possible: List<House> }
 
 pub type Cover = safe | risky | blown
 
-fn is_private(detail: Detail) -> Bool { detail is :trouble(_) | :circle(_) | :temper(_) | :skin(_) }
+fn is_private(detail: Detail) -> Bool { detail.topic() is :trouble | :temper }
 
 pub fn chance_of(person: Person, details: [Detail]) -> Chance {
   claim if result == :sure { all_fit(details, person.situation) }
