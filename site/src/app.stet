@@ -1,8 +1,11 @@
+import ./rules/town { houses }
 import ./rules/year { Year }
-import ./views/town_map { TownMap }
+import ./views/town_map { Mark, TownMap }
 
-var year = Year(1)
+var year = Year(90)
 
 view Page() {
-  <main class="light"><TownMap town={@year.town} week={@year.week()}/></main>
+  live marks = houses().map(house => if @year.postbag.has(house) { Mark.writer } else { :unmarked })
+
+  <main class="light"><TownMap town={@year.town} week={@year.week()} marks={@marks}/></main>
 }

@@ -33,13 +33,13 @@ pub table Pet | label: Str | coat: Coat {
 // Where the person who causes a trouble is to be found.
 pub type Circle = household | neighbours | society
 
-pub table Trouble | label: Str          | circle: Circle {
-  lodger          | "a lodger"          | :household
-  sister          | "a sister"          | :household
-  ladder          | "a ladder-borrower" | :neighbours
-  trombone        | "a trombonist"      | :neighbours
-  admirer         | "an admirer"        | :society
-  marrow          | "a marrow rival"    | :society
+pub table Trouble | label: Str        | circle: Circle {
+  lodger          | "lodger"          | :household
+  sister          | "sister"          | :household
+  ladder          | "ladder-borrower" | :neighbours
+  trombone        | "trombonist"      | :neighbours
+  admirer         | "admirer"         | :society
+  marrow          | "marrow rival"    | :society
 }
 
 pub type Skin = thin | thick

@@ -1,0 +1,17 @@
+.town-map { margin: 0; padding: .5rem .5rem 0; background: var(--paper); color: var(--ink); box-shadow: var(--lift) }
+.map { display: block; width: 100%; outline: 1px solid var(--rule) }
+
+.plot { --pin: var(--paper); --on-pin: var(--faded-ink); outline: none; cursor: help }
+.halo { fill: transparent; transition: fill .3s }
+.inspected .halo { stroke: var(--ink); stroke-width: 1.5; stroke-dasharray: 4 3 }
+.pin > path { fill: var(--pin); stroke: #4a3b2e; stroke-width: .9; transition: fill .3s }
+.pin-symbol { color: var(--on-pin); font-size: 16px }
+
+.writer { --pin: var(--pencil); --on-pin: white; --window: #ffe27a }
+.writer .halo { fill: #24509c40 }
+
+figcaption { display: grid; align-items: center; min-height: 4.6rem; padding: .3rem .4rem; color: var(--ink); font-size: .88rem; line-height: 1.35 }
+p { margin: 0 }
+.person-card { display: flex; align-items: center; gap: .7rem }
+.legend { color: var(--faded-ink); font-size: .82rem; text-align: center }
+.legend ul { display: flex; flex-wrap: wrap; justify-content: center; gap: 0 .8rem; margin: .2rem 0 0; padding: 0; list-style: none; color: var(--ink) }

@@ -1,0 +1,23 @@
+import test_tabs { css, open_tab }
+
+with test_tabs
+
+test "the map has a house for everyone, and marks the three who wrote" {
+  tab = open_tab("/")
+  expect tab.count(css(".plot")) == 40
+  expect tab.count(css(".plot.writer")) == 3
+  expect tab.attribute(css(`[aria-label="Mrs Pargeter wrote to you"] .pin`), "data-trouble")
+    == "lodger"
+}
+
+test "a house's card gives its owner's trouble only if that was confided" {
+  tab = open_tab("/")
+  tab.hover(css(`[aria-label="Mr Chudley"]`))
+  expect tab.texts(css(".person-card p")) == [
+    "Mr Chudley of 6 Church Walk, a grocer who keeps hens.",
+    "Trouble: a proud lodger. Spirits: middling.",
+  ]
+  tab.focus(css(`[aria-label="Dr Okafor"]`))
+  expect tab.texts(css(".person-card p"))[1] == "Trouble: not confided. Spirits: middling."
+  expect tab.count(css(`[aria-label="Dr Okafor"] .pin`)) == 0
+}

@@ -1,0 +1,28 @@
+// Short descriptions of people, for captions and notes.
+import ../rules/facts { Situation }
+import ../rules/town { House, Person, house_number }
+
+pub fn address(person: Person, house: House) -> Text {
+  "{house_number(house)} {person.situation.street.label}"
+}
+
+pub fn trade_and_pet(situation: Situation) -> Text {
+  "a {situation.trade.name} who keeps {situation.pet.label}"
+}
+
+pub fn trouble_and_temper(situation: Situation) -> Text {
+  "a {situation.temper.name} {situation.trouble.label}"
+}
+
+// A trouble stays out of sight until Aunt Prudence has been told of it.
+pub fn known_trouble(person: Person) -> Text {
+  if person.is_trouble_known { trouble_and_temper(person.situation) } else { "not confided" }
+}
+
+pub table spirits(level: Int) -> Str {
+  ..=-3   => "wretched"
+  -2..=-1 => "low"
+  0       => "middling"
+  1..=2   => "cheerful"
+  else    => "radiant"
+}
