@@ -23,4 +23,33 @@
   --lift: 0 1px 2px #0005, 0 6px 18px #0004;
 }
 
-body { background: var(--baize) radial-gradient(120% 70% at 50% 0, #33594c, transparent) no-repeat; color: var(--cream) }
+html { background: var(--baize) }
+body { background: radial-gradient(120% 70% at 50% 0, #33594c, transparent) no-repeat; color: var(--cream) }
+p { margin: 0 }
+h2, h3 { margin: 0; color: inherit }
+
+.office { max-width: 76rem; margin-inline: auto; padding: 0 clamp(.7rem, 2.5vw, 1.6rem) 3rem; background: none; color: var(--cream) }
+main { padding: 0; outline: none }
+
+/* Papers lie on the left of the desk, and the map stays in view on the right. */
+.spread { display: grid; grid-template-columns: minmax(0, 1.08fr) minmax(0, 1fr); align-items: start; gap: 1.8rem; padding-top: 1rem }
+.spread > aside { position: sticky; top: .8rem; justify-self: center; width: 100%; max-width: max(26rem, calc((100vh - 8rem) * 1.08)) }
+.papers { display: grid; grid-template-columns: minmax(0, 1fr); gap: 1.1rem }
+
+.lead-in { display: grid; gap: .25rem }
+.lead-in h2 { color: var(--gold); font-size: 1.4rem; font-style: italic }
+
+/* A sheet is any piece of paper on the desk. */
+.sheet { padding: 1rem 1.3rem; background: var(--paper); color: var(--ink); box-shadow: var(--lift); overflow-wrap: anywhere }
+.typed { font-family: var(--typewriter); font-size: .88rem; line-height: 1.45 }
+
+@keyframes arrive { from { opacity: 0; translate: 0 1rem } }
+
+@media (max-width: 56rem) {
+  .spread { grid-template-columns: minmax(0, 1fr); gap: 1.1rem }
+  .spread > aside { position: static; max-width: 40rem }
+}
+
+@media (prefers-reduced-motion: reduce) {
+  * { animation: none !important; transition: none !important }
+}

@@ -1,11 +1,9 @@
-import ./rules/town { houses }
-import ./rules/year { Year }
-import ./views/town_map { Mark, TownMap }
-
-var year = Year(90)
+import ./views/masthead { Masthead }
+import ./views/postbag { Postbag }
 
 view Page() {
-  live marks = houses().map(house => if @year.postbag.has(house) { Mark.writer } else { :unmarked })
-
-  <main class="light"><TownMap town={@year.town} week={@year.week()} marks={@marks}/></main>
+  <div class="office light">
+    <Masthead/>
+    <main><Postbag/></main>
+  </div>
 }

@@ -4,11 +4,11 @@ import ../rules/facts { Trouble }
 
 pub view TroubleIcon(trouble: Trouble) {
   match trouble {
-    :lodger => <Icon class="symbol" name={icons.luggage}/>
-    :sister => <Icon class="symbol" name={icons.crown}/>
-    :trombone => <Icon class="symbol" name={icons.music}/>
-    :admirer => <Icon class="symbol" name={icons.heart}/>
-    :marrow => <Icon class="symbol" name={icons.sprout}/>
+    :lodger => <Icon class="symbol" width="1em" height="1em" name={icons.luggage}/>
+    :sister => <Icon class="symbol" width="1em" height="1em" name={icons.crown}/>
+    :trombone => <Icon class="symbol" width="1em" height="1em" name={icons.music}/>
+    :admirer => <Icon class="symbol" width="1em" height="1em" name={icons.heart}/>
+    :marrow => <Icon class="symbol" width="1em" height="1em" name={icons.sprout}/>
     // Lucide has no plain ladder.
     :ladder => <svg
       class="symbol ladder"
