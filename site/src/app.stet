@@ -1,9 +1,15 @@
+import ./office
+import ./views/editor { Editor }
 import ./views/masthead { Masthead }
 import ./views/postbag { Postbag }
 
 view Page() {
-  <div class="office light">
+  <div id="top" class="office light">
     <Masthead/>
-    <main><Postbag/></main>
+    <main id="main" tabindex="-1"><Desk/></main>
   </div>
+}
+
+view Desk() {
+  if office.writer is some(house) { <Editor house={house}/> } else { <Postbag/> }
 }

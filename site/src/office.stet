@@ -1,5 +1,6 @@
 // The state of the game, which is saved in the browser at every change.
 import storage
+import ./rules/details { Topic, Treatment }
 import ./rules/game { Desk, Game }
 import ./rules/town { House }
 import ./rules/year { replay }
@@ -13,4 +14,28 @@ live drafts = @saved.value.drafts
 pub live year = replay(@seed, @drafts)
 pub live desk = @saved.value.desk
 
-pub fn take_letter(writer: House) { @saved.change(game => game.desk = Desk { writer }) }
+pub live writer = if @desk.writer is some(house) and @year.postbag.has(house) {
+  some(house)
+} else {
+  none
+}
+
+pub fn take_letter(house: House) {
+  @saved.change(game => game.desk = Desk { writer: house })
+  turn_page()
+}
+
+pub fn put_letter_back() {
+  @saved.change(game => game.desk = Desk {})
+  turn_page()
+}
+
+pub fn mark(topic: Topic, treatment: Treatment) {
+  @saved.change(game => game.desk.edits.set(topic, treatment))
+}
+
+// The button that was pressed has gone, so the focus and the scroll start again from the top.
+fn turn_page() {
+  Window.focus("main")
+  Window.scroll_to("top")
+}

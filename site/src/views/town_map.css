@@ -6,9 +6,16 @@
 .inspected .halo { stroke: var(--ink); stroke-width: 1.5; stroke-dasharray: 4 3 }
 .pin > path { fill: var(--pin); stroke: #4a3b2e; stroke-width: .9; transition: fill .3s }
 .pin-symbol { color: var(--on-pin); font-size: 16px }
+.pin-symbol text { fill: currentColor; font-size: 18px; font-weight: 700; text-anchor: middle }
 
 .writer { --pin: var(--pencil); --on-pin: white; --window: #ffe27a }
 .writer .halo { fill: #24509c40 }
+.sure { --pin: #f5b120; --on-pin: var(--ink); --window: #ffe27a }
+.sure .halo { fill: #f9bd2c99 }
+.possible { --pin: #fdeab3; --on-pin: var(--ink) }
+.possible .halo { fill: #f9bd2c40 }
+.ruled_out:not(.inspected) :is(.home, .pin) { opacity: .33 }
+.home, .pin { transition: opacity .3s }
 
 figcaption { display: grid; align-items: center; min-height: 4.6rem; padding: .3rem .4rem; color: var(--ink); font-size: .88rem; line-height: 1.35 }
 p { margin: 0 }

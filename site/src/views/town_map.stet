@@ -11,6 +11,9 @@ import ./symbols { TroubleIcon }
 pub table Mark | note: Str {
   unmarked     | ""
   writer       | "wrote to you"
+  sure         | "will think it’s about them"
+  possible     | "might think it’s about them"
+  ruled_out    | "won’t think it’s about them"
 }
 
 // `marks` has one for each house.
@@ -61,13 +64,23 @@ view Plot(house: House, person: Person, mark: Mark, is_inspected: Bool, on.inspe
     <rect class="halo" x="-25" y="-58" width="58" height="62" rx="10"/>
     <g class="home"><Building person={person}/></g>
     if person.is_trouble_known {
-      <g class="pin" data-trouble={person.situation.trouble}>
-        <path d="M0-49-5-56A12.5 12.5 0 1 1 5-56Z"/>
-        <g class="pin-symbol" transform="translate(-8 -75.5)">
-          <TroubleIcon trouble={person.situation.trouble}/>
-        </g>
-      </g>
+      <Pin data-trouble={person.situation.trouble}>
+        <TroubleIcon trouble={person.situation.trouble}/>
+      </Pin>
+    } else if mark is :sure | :possible {
+      <Pin>
+        <text x="8" y="14">
+          if mark == :sure { "!" } else { "?" }
+        </text>
+      </Pin>
     }
+  </g>
+}
+
+view Pin(children: view(), ...g) {
+  <g class="pin" ...>
+    <path d="M0-49-5-56A12.5 12.5 0 1 1 5-56Z"/>
+    <g class="pin-symbol" transform="translate(-8 -75.5)">children()</g>
   </g>
 }
 

@@ -1,0 +1,51 @@
+import test_tabs { css, open_tab }
+import ./playing { marked, pencil }
+
+with test_tabs
+
+// Mrs Pargeter is a teacher in Church Walk, with a cat and a proud lodger. In her street, Mr
+// Chudley has confided a proud lodger, and Miss Quill and Mr Mossop have confided other troubles.
+test "the outlook and the map follow the pencil" {
+  tab = open_tab("/")
+  tab.click("Answer Mrs Pargeter")
+  expect tab.texts(css(".outlook p"))
+    == ["Mrs Pargeter will be exposed. These details fit nobody else in town. Blur or cut some."]
+  expect tab.count(css(".plot.ruled_out")) == 39
+
+  pencil(tab, ["Cut the trade"])
+  expect tab.texts(css(".outlook p")) == [
+    "Mrs Pargeter may be exposed. Nobody else is sure to fit. 2 readers whose trouble you don’t know might.",
+  ]
+  expect marked(tab, "possible") == [1, 3]
+
+  pencil(tab, ["Cut the pet"])
+  expect tab.texts(css(".outlook p"))
+    == ["Mrs Pargeter is safe. But 1 other reader will follow your advice, and 6 more might."]
+  expect tab.texts(css(".outlook li")) == ["Mr Chudley, a proud lodger"]
+  expect marked(tab, "sure") == [5]
+  expect marked(tab, "possible") == [1, 2, 3, 4, 7, 9]
+}
+
+test "with only a blurred street left, half the town is sure to act, and no secret is shown" {
+  tab = open_tab("/")
+  tab.click("Answer Mrs Pargeter")
+  pencil(tab, [
+    "Blur the street", "Cut the trade", "Cut the pet", "Cut the trouble", "Cut the temper",
+  ])
+  expect tab.texts(css(".outlook p"))
+    == ["Mrs Pargeter is safe. But 19 other readers will follow your advice."]
+  expect tab.texts(css(".outlook li"))[3..] == ["Mr Gammage, trouble unknown", "and 15 more"]
+  expect tab.texts(css(".sentence ins")) == ["north of the river"]
+  expect tab.count(css(".sentence del")) == 5
+}
+
+test "the pencil's marks outlast a reload, but don't carry over to another letter" {
+  tab = open_tab("/")
+  tab.click("Answer Mrs Pargeter")
+  tab.click("Cut the pet")
+  tab.reload()
+  expect tab.attribute("Cut the pet", "aria-pressed") == "true"
+  tab.click("Put it back")
+  tab.click("Answer Miss Quill")
+  expect tab.attribute("Keep the pet", "aria-pressed") == "true"
+}

@@ -1,0 +1,13 @@
+// Steps that the page tests share.
+import test_tabs { BrowserTab, css }
+
+pub fn pencil(tab: BrowserTab, marks: [Str]) {
+  for mark in marks { tab.click(mark) }
+}
+
+// The houses that have this mark on the map, in order.
+pub fn marked(tab: BrowserTab, mark: Str) -> List<Int> {
+  List
+    .filled_by(40, house => Int(house))
+    .filter(house => tab.count(css(".plot.{mark}:nth-child({house + 1} of .plot)")) == 1)
+}
