@@ -1,0 +1,69 @@
+// How each column moves the Gazette's circulation, which is the player's score.
+import ./column { Column }
+import ./details { Edits, Topic, Treatment }
+
+pub const opening_circulation = 500
+
+pub table Reason | label: Str                    | copies: Int {
+  kept           | "Details kept"                | 4
+  blurred        | "Details blurred"             | 2
+  writer_helped  | "The writer’s trouble mended" | 10
+  reader_helped  | "Others mended by accident"   | 2
+  harmed         | "People left worse off"       | -5
+  exposure       | "The writer exposed"          | -25
+}
+
+pub data Entry { key reason: Reason, count: Int }
+
+pub fn Entry.copies(self) -> Int { @count * @reason.copies }
+
+fn count_marks(edits: Edits, treatment: Treatment) -> Int {
+  Topic.all.count(topic => edits.of(topic) == treatment)
+}
+
+// What the details left in a letter will earn, so long as they don't expose its writer.
+pub fn worth_of_details(edits: Edits) -> Int {
+  count_marks(edits, :kept) * Reason.kept.copies
+    + count_marks(edits, :blurred) * Reason.blurred.copies
+}
+
+pub fn entries(column: Column) -> List<Entry> {
+  if column.is_writer_exposed() { return [Entry { reason: :exposure, count: 1 }] }
+
+  is_writer_helped = column.writers_response().outcome == :mended
+  all = [
+    Entry { reason: :kept, count: count_marks(column.draft.edits, :kept) },
+    Entry { reason: :blurred, count: count_marks(column.draft.edits, :blurred) },
+    Entry { reason: :writer_helped, count: if is_writer_helped { 1 } else { 0 } },
+    Entry {
+      reason: :reader_helped,
+      count: column.mistaken_readers().count(reader => reader.outcome == :mended),
+    },
+    Entry {
+      reason: :harmed,
+      count: column.roles.count(role => role is :took_personally(:worsened) | :inherited(_)),
+    },
+  ]
+  all.filter(entry => entry.count > 0)
+}
+
+pub fn net_copies(column: Column) -> Int {
+  // Betraying a writer never pays, however juicy the details were.
+  claim if column.is_writer_exposed() { result < 0 }
+
+  entries(column).sum(entry => entry.copies())
+}
+
+// The circulation at the start of the year, and then after each column.
+pub fn circulations(columns: [Column]) -> List<Int> {
+  claim result.size == columns.size + 1 and result.all(copies => copies >= 0)
+
+  var figures: List<Int> = [opening_circulation]
+  for column in columns {
+    figures.push(max(0, figures[figures.size - 1] + net_copies(column)))
+  }
+
+  figures
+}
+
+pub fn circulation(columns: [Column]) -> Int { circulations(columns)[columns.size] }
