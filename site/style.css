@@ -32,8 +32,9 @@ h2, h3 { margin: 0; color: inherit }
 main { padding: 0; outline: none }
 
 /* Papers lie on the left of the desk, and the map stays in view on the right. */
-.spread { display: grid; grid-template-columns: minmax(0, 1.08fr) minmax(0, 1fr); align-items: start; gap: 1.8rem; padding-top: 1rem }
-.spread > aside { position: sticky; top: .8rem; justify-self: center; width: 100%; max-width: max(26rem, calc((100vh - 8rem) * 1.08)) }
+.spread { display: grid; grid-template-columns: minmax(0, 1.08fr) minmax(0, 1fr); align-items: start; gap: 1.1rem 1.8rem; padding-top: 1rem }
+.spread > * { grid-column: 1 }
+.spread > aside { grid-area: 1 / 2 / span 3; position: sticky; top: .8rem; justify-self: center; width: 100%; max-width: max(26rem, calc((100vh - 8rem) * 1.08)) }
 .papers { display: grid; grid-template-columns: minmax(0, 1fr); gap: 1.1rem }
 
 .lead-in { display: grid; gap: .25rem }
@@ -47,7 +48,7 @@ main { padding: 0; outline: none }
 
 @media (max-width: 56rem) {
   .spread { grid-template-columns: minmax(0, 1fr); gap: 1.1rem }
-  .spread > aside { position: static; max-width: 40rem }
+  .spread > aside { grid-area: auto; position: static; max-width: 40rem }
 }
 
 @media (prefers-reduced-motion: reduce) {

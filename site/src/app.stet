@@ -1,3 +1,4 @@
+import widgets/dialog
 import ./office
 import ./views/editor { Editor }
 import ./views/masthead { Masthead }
@@ -7,6 +8,7 @@ view Page() {
   <div id="top" class="office light">
     <Masthead/>
     <main id="main" tabindex="-1"><Desk/></main>
+    <dialog.ConfirmDialog/>
   </div>
 }
 

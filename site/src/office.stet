@@ -1,5 +1,7 @@
 // The state of the game, which is saved in the browser at every change.
 import storage
+import ./rules/advice { Counsel, Manner }
+import ./rules/column { Draft }
 import ./rules/details { Topic, Treatment }
 import ./rules/game { Desk, Game }
 import ./rules/town { House }
@@ -21,17 +23,28 @@ pub live writer = if @desk.writer is some(house) and @year.postbag.has(house) {
 }
 
 pub fn take_letter(house: House) {
-  @saved.change(game => game.desk = Desk { writer: house })
+  @saved.change(game => game.desk = Desk { is_post_read: true, writer: house })
   turn_page()
 }
 
 pub fn put_letter_back() {
-  @saved.change(game => game.desk = Desk {})
+  @saved.change(game => game.desk = Desk { is_post_read: true })
   turn_page()
 }
 
 pub fn mark(topic: Topic, treatment: Treatment) {
   @saved.change(game => game.desk.edits.set(topic, treatment))
+}
+
+pub fn choose_counsel(counsel: Counsel) { @saved.change(game => game.desk.counsel = counsel) }
+
+pub fn choose_manner(manner: Manner) { @saved.change(game => game.desk.manner = manner) }
+
+pub fn set_own_words(words: Str) { @saved.change(game => game.desk.own_words = words) }
+
+pub fn send_to_press(draft: Draft) {
+  @saved.change(game => game.send_to_press(draft))
+  turn_page()
 }
 
 // The button that was pressed has gone, so the focus and the scroll start again from the top.

@@ -1,10 +1,14 @@
 // The desk while a letter is being edited and answered.
+import widgets/dialog
 import ../office
 import ../rules/details { printed_details }
 import ../rules/forecast { Forecast, forecast }
+import ../rules/sales { worth_of_details }
 import ../rules/town { House, houses }
 import ../words/letter { letter_from }
 import ./blue_pencil { MarkedLetter }
+import ./clipping { Clipping }
+import ./composer { Composer }
 import ./outlook { Outlook }
 import ./town_map { Mark, TownMap }
 
@@ -16,6 +20,24 @@ pub view Editor(house: House) {
   live marks =
     houses().map(other => if other == house { Mark.writer } else { mark_for(other, @foreseen) })
 
+  action send() {
+    skip if running
+
+    draft = office.desk.draft() else return
+    if @foreseen.cover() == :blown {
+      is_meant = await dialog.confirm(
+        "Expose {@writer.name()}?",
+        detail: "These details fit nobody else, so the whole town will know who wrote.",
+        accept: "Print it anyway",
+        decline: "Keep editing",
+        is_destructive: true,
+      )
+      if not is_meant { return }
+    }
+
+    office.send_to_press(draft)
+  }
+
   <div class="spread">
     <section class="sheet step">
       <header>
@@ -24,8 +46,36 @@ pub view Editor(house: House) {
       </header>
       <MarkedLetter writer={@writer} letter={@letter} edits={office.desk.edits}/>
       <Outlook town={office.year.town} writer={@writer.name()} forecast={@foreseen}/>
+      <p class="worth">
+        "Detail sells papers. What’s left is worth "
+        <b>"{worth_of_details(office.desk.edits)} copies"</b>
+        ", unless it exposes the writer."
+      </p>
     </section>
-    <aside><TownMap town={office.year.town} week={office.year.week()} marks={@marks}/></aside>
+    <aside>
+      <TownMap
+        town={office.year.town}
+        week={office.year.week()}
+        marks={@marks}
+        caption="Gold houses will think the letter is about them. Those with a “?” might."
+      />
+    </aside>
+    <section class="sheet step">
+      <h2>"2. Compose your reply"</h2>
+      <Composer situation={@writer.situation}/>
+    </section>
+    <section class="sheet step">
+      <h2>"3. Read the proof"</h2>
+      <Clipping
+        week={office.year.week()}
+        letter={@letter}
+        details={@details}
+        reply={office.desk.draft()?.reply}
+      />
+      <button class="primary press" disabled={office.desk.draft() is none} on.click={send()}>
+        "Send to press"
+      </button>
+    </section>
   </div>
 }
 

@@ -1,4 +1,5 @@
 import ../office
+import ../rules/sales { circulation }
 import ../rules/year { weeks_in_year }
 import ../words/calendar { date_of }
 import ./portrait { AuntPrudence }
@@ -18,6 +19,10 @@ pub view Masthead() {
         <dd class="week">
           if office.year.is_over() { "Year’s end" } else { "Week {@week} of {weeks_in_year}" }
         </dd>
+      </div>
+      <div>
+        <dt>"Circulation"</dt>
+        <dd class="circulation">{circulation(office.year.columns).with_commas()}</dd>
       </div>
     </dl>
   </header>

@@ -11,3 +11,12 @@ pub fn marked(tab: BrowserTab, mark: Str) -> List<Int> {
     .filled_by(40, house => Int(house))
     .filter(house => tab.count(css(".plot.{mark}:nth-child({house + 1} of .plot)")) == 1)
 }
+
+pub const bill = "Present them with a bill."
+pub const flattery = "If they ask why, flatter them shamelessly."
+
+pub fn print(tab: BrowserTab, counsel: Str = bill, manner: Str = flattery) {
+  tab.click(counsel)
+  tab.click(manner)
+  tab.click("Send to press")
+}

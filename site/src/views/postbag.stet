@@ -27,7 +27,14 @@ pub view Postbag() {
         <WaitingLetter house={house} writer={office.year.town[house]} week={office.year.week()}/>
       }
     </div>
-    <aside><TownMap town={office.year.town} week={office.year.week()} marks={@marks}/></aside>
+    <aside>
+      <TownMap
+        town={office.year.town}
+        week={office.year.week()}
+        marks={@marks}
+        caption="Pins mark the troubles that you know of. Point at a house to see who lives there."
+      />
+    </aside>
   </div>
 }
 

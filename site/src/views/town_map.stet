@@ -17,7 +17,7 @@ pub table Mark | note: Str {
 }
 
 // `marks` has one for each house.
-pub view TownMap(town: Town, week: Int, marks: [Mark]) {
+pub view TownMap(town: Town, week: Int, marks: [Mark], caption: Str) {
   var inspected: House? = none
 
   <figure class="town-map" on.mouseleave={@inspected = none}>
@@ -42,7 +42,7 @@ pub view TownMap(town: Town, week: Int, marks: [Mark]) {
       if @inspected is some(house) {
         <PersonCard house={house} person={town[house]}/>
       } else {
-        <Legend/>
+        <Legend caption={caption}/>
       }
     </figcaption>
   </figure>
@@ -97,9 +97,9 @@ view PersonCard(house: House, person: Person) {
   </div>
 }
 
-view Legend() {
+view Legend(caption: Str) {
   <div class="legend">
-    <p>"Pins mark the troubles that you know of. Point at a house to see who lives there."</p>
+    <p>{caption}</p>
     <ul>
       for trouble in Trouble.all {
         <li><TroubleIcon trouble={trouble}/>" {trouble.label}"</li>

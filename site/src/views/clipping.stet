@@ -1,0 +1,24 @@
+// A column as it appears in the Gazette.
+import ../rules/advice { Reply }
+import ../rules/details { Detail }
+import ../words/calendar { date_of }
+import ../words/letter { Letter }
+
+// A proof may not have its reply yet.
+pub view Clipping(week: Int, letter: Letter, details: [Detail], reply: Reply?) {
+  <div class="clipping">
+    <header><span>"Dear Aunt Prudence"</span><small>{date_of(week)}</small></header>
+    <p>
+      <span class="printed-letter">{letter.body(details)}</span>" "
+      <span class="pen-name">"— {letter.pen_name}"</span>
+    </p>
+    <p class="answer">
+      <span class="pen-name">"Prudence says: "</span>
+      if reply is some(written) {
+        <b class="printed-reply">{written.text()}</b>
+      } else {
+        <i>"Choose what they should do, and how they should explain it."</i>
+      }
+    </p>
+  </div>
+}

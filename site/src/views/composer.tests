@@ -1,0 +1,54 @@
+import test_tabs { css, open_tab }
+import ./playing { bill, flattery, pencil, print }
+
+with test_tabs
+
+test "a column can't go to press until the reply is whole, and the proof shows what would be printed" {
+  tab = open_tab("/")
+  tab.click("Answer Mrs Pargeter")
+  pencil(tab, ["Blur the street", "Cut the trade", "Cut the pet", "Blur the trouble"])
+  expect tab.texts(css(".worth b")) == ["8 copies"]
+  tab.click(bill)
+  expect tab.is_disabled("Send to press")
+  tab.click(flattery)
+  tab.type("A last word of your own", "  Chin up, dear. ")
+  expect not tab.is_disabled("Send to press")
+  expect tab.texts(css(".printed-reply")) == ["{bill} {flattery} Chin up, dear."]
+  expect tab.texts(css(".printed-letter")) == [
+    "I have nobody else to turn to. I live north of the river. I am plagued by someone under my own roof. I should add that the person is dreadfully proud. Short of emigrating, what do you advise?",
+  ]
+}
+
+test "a half-written reply outlasts a reload, and can be changed" {
+  tab = open_tab("/")
+  tab.click("Answer Mrs Pargeter")
+  tab.click(bill)
+  tab.type("A last word of your own", "Chin ")
+  tab.reload()
+  expect tab.is_checked(bill) and tab.value("A last word of your own") == "Chin "
+  tab.click("Change the locks.")
+  expect tab.is_checked("Change the locks.") and not tab.is_checked(bill)
+}
+
+test "a certain exposure has to be confirmed" {
+  tab = open_tab("/")
+  tab.click("Answer Mrs Pargeter")
+  print(tab)
+  tab.click("Keep editing")
+  expect tab.texts(css(".week")) == ["Week 1 of 52"]
+  tab.click("Send to press")
+  tab.click("Print it anyway")
+  expect tab.texts(css(".week, .circulation")) == ["Week 2 of 52", "475"]
+}
+
+test "a week that another tab has printed isn't printed again from an open question" {
+  tab = open_tab("/")
+  tab.click("Answer Mrs Pargeter")
+  print(tab)
+  other = open_tab("/")
+  pencil(other, ["Cut the trade", "Cut the pet"])
+  other.click("Send to press")
+  tab.click("Print it anyway")
+  expect tab.texts(css(".week, .circulation")) == ["Week 2 of 52", "528"]
+  expect other.texts(css(".week, .circulation")) == ["Week 2 of 52", "528"]
+}
