@@ -44,6 +44,20 @@ main { padding: 0; outline: none }
 .sheet { padding: 1rem 1.3rem; background: var(--paper); color: var(--ink); box-shadow: var(--lift); overflow-wrap: anywhere }
 .typed { font-family: var(--typewriter); font-size: .88rem; line-height: 1.45 }
 
+.onward { justify-self: center; min-height: 2.7rem; padding-inline: 1.6rem; border: 0; border-radius: 2rem; background: var(--gold); box-shadow: var(--lift); color: var(--ink); font-weight: 700 }
+.onward:hover { background: #f8d680 }
+
+/* A lesser button that lies on the baize, and not on paper. */
+.quiet { border: 1px solid #f6eed966; border-radius: 2rem; background: none; box-shadow: none; color: var(--cream) }
+.quiet:hover { background: #f6eed91f }
+
+/* Each outcome has one colour, wherever it appears. */
+.outcome.mended { --tone: #2c6e3b }
+.outcome.passed_on { --tone: #9a5a0c }
+.outcome.unchanged { --tone: #5c6470 }
+.outcome.worsened { --tone: var(--red) }
+.outcome.exposed { --tone: #7a2a78 }
+
 @keyframes arrive { from { opacity: 0; translate: 0 1rem } }
 
 @media (max-width: 56rem) {

@@ -2,6 +2,7 @@ import widgets/dialog
 import ./office
 import ./views/editor { Editor }
 import ./views/masthead { Masthead }
+import ./views/morning_post { MorningPost }
 import ./views/postbag { Postbag }
 
 view Page() {
@@ -13,5 +14,11 @@ view Page() {
 }
 
 view Desk() {
-  if office.writer is some(house) { <Editor house={house}/> } else { <Postbag/> }
+  if not office.desk.is_post_read and office.year.columns.last() is some(column) {
+    <MorningPost column={column} key={column.week}/>
+  } else if office.writer is some(house) {
+    <Editor house={house}/>
+  } else {
+    <Postbag/>
+  }
 }

@@ -27,7 +27,8 @@ pub fn take_letter(house: House) {
   turn_page()
 }
 
-pub fn put_letter_back() {
+// Clears the desk of everything but this week's letters.
+pub fn open_postbag() {
   @saved.change(game => game.desk = Desk { is_post_read: true })
   turn_page()
 }

@@ -1,8 +1,18 @@
 // A column as it appears in the Gazette.
 import ../rules/advice { Reply }
+import ../rules/column { Column }
 import ../rules/details { Detail }
 import ../words/calendar { date_of }
-import ../words/letter { Letter }
+import ../words/letter { Letter, letter_from }
+
+pub view PrintedColumn(column: Column) {
+  <Clipping
+    week={column.week}
+    letter={letter_from(column.writer(), column.week)}
+    details={column.details}
+    reply={column.draft.reply}
+  />
+}
 
 // A proof may not have its reply yet.
 pub view Clipping(week: Int, letter: Letter, details: [Detail], reply: Reply?) {

@@ -2,23 +2,23 @@
 import widgets/dialog
 import ../office
 import ../rules/details { printed_details }
-import ../rules/forecast { Forecast, forecast }
+import ../rules/forecast { forecast }
 import ../rules/sales { worth_of_details }
-import ../rules/town { House, houses }
+import ../rules/town { House }
 import ../words/letter { letter_from }
 import ./blue_pencil { MarkedLetter }
 import ./clipping { Clipping }
 import ./composer { Composer }
+import ./marks { forecast_marks }
 import ./outlook { Outlook }
-import ./town_map { Mark, TownMap }
+import ./town_map { TownMap, TroubleLegend }
 
 pub view Editor(house: House) {
   live writer = office.year.town[house]
   live letter = letter_from(@writer, office.year.week())
   live details = printed_details(@writer.situation, office.desk.edits)
   live foreseen = forecast(office.year.town, house, @details)
-  live marks =
-    houses().map(other => if other == house { Mark.writer } else { mark_for(other, @foreseen) })
+  live marks = forecast_marks(house, @foreseen)
 
   action send() {
     skip if running
@@ -42,7 +42,7 @@ pub view Editor(house: House) {
     <section class="sheet step">
       <header>
         <h2>"1. Take out what would give the writer away"</h2>
-        <button class="link" on.click={office.put_letter_back()}>"Put it back"</button>
+        <button class="link" on.click={office.open_postbag()}>"Put it back"</button>
       </header>
       <MarkedLetter writer={@writer} letter={@letter} edits={office.desk.edits}/>
       <Outlook town={office.year.town} writer={@writer.name()} forecast={@foreseen}/>
@@ -53,12 +53,9 @@ pub view Editor(house: House) {
       </p>
     </section>
     <aside>
-      <TownMap
-        town={office.year.town}
-        week={office.year.week()}
-        marks={@marks}
-        caption="Gold houses will think the letter is about them. Those with a “?” might."
-      />
+      <TownMap town={office.year.town} week={office.year.week()} marks={@marks}>
+        <TroubleLegend caption="Gold houses will think the letter is about them. Those with a “?” might."/>
+      </TownMap>
     </aside>
     <section class="sheet step">
       <h2>"2. Compose your reply"</h2>
@@ -77,9 +74,4 @@ pub view Editor(house: House) {
       </button>
     </section>
   </div>
-}
-
-fn mark_for(house: House, foreseen: Forecast) -> Mark {
-  if foreseen.sure.has(house) { return :sure }
-  if foreseen.possible.has(house) { :possible } else { :ruled_out }
 }

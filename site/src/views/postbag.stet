@@ -1,16 +1,16 @@
 // This week's letters, of which the player answers one.
 import ../office
 import ../rules/details { Edits, printed_details }
-import ../rules/town { House, Person, houses }
+import ../rules/town { House, Person }
 import ../words/about
 import ../words/letter { letter_from }
 import ../words/phrases { phrase }
+import ./marks { postbag_marks }
 import ./portrait { Portrait }
-import ./town_map { Mark, TownMap }
+import ./town_map { TownMap, TroubleLegend }
 
 pub view Postbag() {
-  live marks =
-    houses().map(house => if office.year.postbag.has(house) { Mark.writer } else { :unmarked })
+  live marks = postbag_marks(office.year.postbag)
 
   <div class="spread">
     <div class="papers">
@@ -28,12 +28,9 @@ pub view Postbag() {
       }
     </div>
     <aside>
-      <TownMap
-        town={office.year.town}
-        week={office.year.week()}
-        marks={@marks}
-        caption="Pins mark the troubles that you know of. Point at a house to see who lives there."
-      />
+      <TownMap town={office.year.town} week={office.year.week()} marks={@marks}>
+        <TroubleLegend caption="Pins mark the troubles that you know of. Point at a house to see who lives there."/>
+      </TownMap>
     </aside>
   </div>
 }

@@ -14,6 +14,10 @@
 .sure .halo { fill: #f9bd2c99 }
 .possible { --pin: #fdeab3; --on-pin: var(--ink) }
 .possible .halo { fill: #f9bd2c40 }
+.outcome.plot { --pin: var(--tone); --on-pin: white; --window: #ffe27a }
+.outcome .halo { fill: color-mix(in srgb, var(--tone) 30%, transparent) }
+.legend .outcome { color: var(--tone); font-weight: 700 }
+.trail { fill: none; stroke: #9a5a0c; stroke-width: 2.5; stroke-dasharray: 1 6; stroke-linecap: round }
 .ruled_out:not(.inspected) :is(.home, .pin) { opacity: .33 }
 .home, .pin { transition: opacity .3s }
 

@@ -1,23 +1,17 @@
 // The map of Little Tattling, and a card about whichever house is pointed at.
+import ../rules/advice { Outcome }
 import ../rules/facts { Trouble }
 import ../rules/town { House, Person, Town, houses }
 import ../words/about
 import ./house { Building }
+import ./marks { Mark, style_of }
 import ./portrait { Portrait }
 import ./scenery { Scenery, doorstep, map_height, map_width }
-import ./symbols { TroubleIcon }
+import ./symbols { OutcomeIcon, TroubleIcon }
 
-// How a house is picked out. `note` is added to its label.
-pub table Mark | note: Str {
-  unmarked     | ""
-  writer       | "wrote to you"
-  sure         | "will think it’s about them"
-  possible     | "might think it’s about them"
-  ruled_out    | "won’t think it’s about them"
-}
-
-// `marks` has one for each house.
-pub view TownMap(town: Town, week: Int, marks: [Mark], caption: Str) {
+// `marks` has one for each house. The children are the legend, which shows until a house is pointed
+// at.
+pub view TownMap(town: Town, week: Int, marks: [Mark], children: view()) {
   var inspected: House? = none
 
   <figure class="town-map" on.mouseleave={@inspected = none}>
@@ -28,6 +22,9 @@ pub view TownMap(town: Town, week: Int, marks: [Mark], caption: Str) {
       aria-label="Map of Little Tattling"
     >
       <Scenery week={week}/>
+      for house in houses() {
+        if marks[house] is :inherited(from) { <Trail from={from} to={house}/> }
+      }
       for house in houses() {
         <Plot
           house={house}
@@ -42,7 +39,7 @@ pub view TownMap(town: Town, week: Int, marks: [Mark], caption: Str) {
       if @inspected is some(house) {
         <PersonCard house={house} person={town[house]}/>
       } else {
-        <Legend caption={caption}/>
+        <div class="legend">children()</div>
       }
     </figcaption>
   </figure>
@@ -52,18 +49,20 @@ view Plot(house: House, person: Person, mark: Mark, is_inspected: Bool, on.inspe
   live place = doorstep(house)
 
   <g
-    class="plot {mark.name}"
+    class="plot {style_of(mark)}"
     class.inspected={is_inspected}
     transform="translate({@place.0} {@place.1})"
     role="img"
     tabindex="0"
-    aria-label={if mark == :unmarked { person.name() } else { "{person.name()} {mark.note}" }}
+    aria-label={if mark == :unmarked { person.name() } else { "{person.name()} {mark.note()}" }}
     on.pointerenter={on.inspect()}
     on.focus={on.inspect()}
   >
     <rect class="halo" x="-25" y="-58" width="58" height="62" rx="10"/>
     <g class="home"><Building person={person}/></g>
-    if person.is_trouble_known {
+    if mark is :responded(outcome) {
+      <Pin><OutcomeIcon outcome={outcome}/></Pin>
+    } else if person.is_trouble_known and mark != :bystander {
       <Pin data-trouble={person.situation.trouble}>
         <TroubleIcon trouble={person.situation.trouble}/>
       </Pin>
@@ -97,13 +96,29 @@ view PersonCard(house: House, person: Person) {
   </div>
 }
 
-view Legend(caption: Str) {
-  <div class="legend">
-    <p>{caption}</p>
-    <ul>
-      for trouble in Trouble.all {
-        <li><TroubleIcon trouble={trouble}/>" {trouble.label}"</li>
-      }
-    </ul>
-  </div>
+pub view TroubleLegend(caption: Str) {
+  <p>{caption}</p>
+  <ul>
+    for trouble in Trouble.all {
+      <li><TroubleIcon trouble={trouble}/>" {trouble.label}"</li>
+    }
+  </ul>
+}
+
+pub view OutcomeLegend() {
+  <p>"Who acted on the column, and how it turned out."</p>
+  <ul>
+    for outcome in Outcome.all {
+      <li class="outcome {outcome.name}">
+        <OutcomeIcon outcome={outcome}/>" {about.outcome(outcome)}"
+      </li>
+    }
+  </ul>
+}
+
+// The way that a trouble went from one house to another.
+view Trail(from: House, to: House) {
+  ((x1, y1), (x2, y2)) = (doorstep(from), doorstep(to))
+
+  <path class="trail" d="M{x1} {y1 - 67}Q{(x1 + x2) / 2} {min(y1, y2) - 135} {x2} {y2 - 67}"/>
 }

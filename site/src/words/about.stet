@@ -1,4 +1,5 @@
-// Short descriptions of people, for captions and notes.
+// Short descriptions of people and outcomes, for captions and notes.
+import ../rules/advice { Outcome }
 import ../rules/facts { Situation }
 import ../rules/town { House, Person, house_number }
 
@@ -25,4 +26,12 @@ pub table spirits(level: Int) -> Str {
   0       => "middling"
   1..=2   => "cheerful"
   else    => "radiant"
+}
+
+pub table outcome(kind: Outcome) -> Str {
+  :mended    => "mended"
+  :passed_on => "passed on"
+  :unchanged => "no better"
+  :worsened  => "made worse"
+  :exposed   => "exposed"
 }

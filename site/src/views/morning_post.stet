@@ -1,0 +1,62 @@
+// The results of last week's column, as they arrive in the post.
+import ../office
+import ../rules/column { Column }
+import ../rules/sales { entries, net_copies }
+import ../words/headline { headline, signed }
+import ./clipping { PrintedColumn }
+import ./follow_up_letter { FollowUpLetter }
+import ./marks { column_marks }
+import ./town_map { OutcomeLegend, TownMap }
+
+const opened_at_first = 5
+
+pub view MorningPost(column: Column) {
+  var is_all_open = false
+  live responses = column.responses()
+  live opened = if @is_all_open { @responses.size } else { min(opened_at_first, @responses.size) }
+
+  <div class="spread">
+    <div class="papers">
+      <header class="lead-in">
+        <h2>{headline(column)}</h2>
+        <button class="quiet" on.click={office.open_postbag()}>"Next"</button>
+      </header>
+      <section class="sheet summary">
+        <PrintedColumn column={column}/><Sales column={column}/>
+      </section>
+    </div>
+    <aside>
+      <TownMap town={office.year.town} week={office.year.week()} marks={column_marks(column)}>
+        <OutcomeLegend/>
+      </TownMap>
+    </aside>
+    <div class="papers">
+      for response in @responses[..@opened] {
+        <FollowUpLetter column={column} response={response}/>
+      }
+      if @opened < @responses.size {
+        <button class="quiet" on.click={@is_all_open = true}>
+          "Open {(@responses.size - @opened).with_noun("more letter", "more letters")}"
+        </button>
+      }
+      <button class="onward" on.click={office.open_postbag()}>"On to this week’s letters"</button>
+    </div>
+  </div>
+}
+
+view Sales(column: Column) {
+  <dl class="sales">
+    for entry in entries(column) {
+      <div>
+        <dt>
+          {entry.reason.label} if entry.count > 1 { " × {entry.count}" }
+        </dt>
+        <dd class.loss={entry.copies() < 0}>{signed(entry.copies())}</dd>
+      </div>
+    }
+    <div class="net">
+      <dt>"Change in circulation"</dt>
+      <dd class.loss={net_copies(column) < 0}>{signed(net_copies(column))}</dd>
+    </div>
+  </dl>
+}

@@ -1,0 +1,87 @@
+import test_tabs { css, open_tab }
+import ./playing { bill, flattery, marked, pencil, print }
+
+with test_tabs
+
+// The other cat owners in Church Walk are Mr Entwistle (a timid admirer), Mr Applejohn (a timid
+// trombonist) and Miss Quill (a brazen sister).
+test "the post is from just those whom the details fit, and each quotes the printed reply" {
+  tab = open_tab("/")
+  tab.click("Answer Mrs Pargeter")
+  pencil(tab, ["Cut the trade", "Cut the trouble", "Cut the temper"])
+  tab.type("A last word of your own", `<b>"Chin" up</b> & {smile} 🙂`)
+  print(tab)
+
+  reply = "{bill} {flattery} " + `<b>"Chin" up</b> & {smile} 🙂`
+  expect tab.texts(css("h2")) == ["3 other readers thought it was about them"]
+  expect tab.texts(css(".follow-up h3"))
+    == ["Mrs Pargeter", "Mr Entwistle", "Mr Applejohn", "Miss Quill"]
+  expect tab.texts(css(".follow-up .stamp")) == ["mended", "made worse", "made worse", "no better"]
+  expect tab.texts(css(".follow-up small"))[..2]
+    == ["Really wrote it, and had a proud lodger", "Did not write it, and had a timid admirer"]
+  expect tab.texts(css(".printed-reply, blockquote")) == List.filled(5, reply)
+  expect tab.texts(css(".sales dt")) == [
+    "Details kept × 2",
+    "The writer’s trouble mended",
+    "People left worse off × 2",
+    "Change in circulation",
+  ]
+  expect tab.texts(css(".sales dd, .circulation")) == ["508", "+8", "+10", "−10", "+8"]
+  expect (marked(tab, "mended"), marked(tab, "worsened"), marked(tab, "unchanged"))
+    == ([0], [1, 3], [6])
+  expect (tab.count(css(".flowers")), tab.count(css(".rain-cloud"))) == (1, 2)
+}
+
+test "a trouble that a letter says was passed on is really at that house" {
+  tab = open_tab("/")
+  tab.click("Answer Mrs Pargeter")
+  pencil(tab, ["Cut the trade", "Cut the trouble", "Cut the temper"])
+  print(tab, manner: "If they ask why, send for the vicar.")
+  expect tab.count(css(".trail")) == 1
+  tab.hover(css(".plot.heir"))
+  heir = tab.texts(css(".person-card strong"))[0]
+  expect tab.texts(css(".report"))[0].ends_with("is now not paying rent to {heir}.")
+  expect tab.texts(css(".person-card p"))[1] == "Trouble: a proud lodger. Spirits: low."
+}
+
+test "an exposed writer is the only one to write" {
+  tab = open_tab("/")
+  tab.click("Answer Miss Thring")
+  print(tab)
+  tab.click("Print it anyway")
+  expect tab.texts(css("h2")) == ["Everybody knows that it was Miss Thring"]
+  expect tab.texts(css(".stamp, blockquote")) == ["exposed", "{bill} {flattery}"]
+}
+
+test "one mistaken reader is named" {
+  tab = open_tab("/")
+  tab.click("Answer Miss Thring")
+  pencil(tab, ["Blur the street", "Cut the pet"])
+  print(tab)
+  expect tab.texts(css("h2")) == ["Mr Kettleby thought it was about him"]
+}
+
+test "a sackful of post is opened a few letters at first, and then all of it" {
+  tab = open_tab("/")
+  tab.click("Answer Miss Quill")
+  pencil(tab, [
+    "Cut the street", "Cut the trade", "Cut the pet", "Cut the trouble", "Cut the temper",
+  ])
+  print(tab)
+  expect tab.texts(css("h2")) == ["The entire town thought it was about them"]
+  expect tab.count(css(".follow-up")) == 5
+  tab.click("Open 35 more letters")
+  expect tab.count(css(".follow-up")) == 40
+}
+
+test "the post waits through a reload, and next week starts with a clean desk and what was learned" {
+  tab = open_tab("/")
+  tab.click("Answer Mrs Pargeter")
+  pencil(tab, ["Cut the trade", "Cut the pet"])
+  print(tab)
+  tab.reload()
+  tab.click("On to this week’s letters")
+  tab.click(css(".waiting:first-of-type button"))
+  expect tab.count(css(".sentence mark")) == 5 and not tab.is_checked(bill)
+  expect tab.texts(css(".choice small")) == ["Has worked on lodgers", "Has worked on the proud"]
+}
