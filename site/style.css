@@ -31,6 +31,12 @@ h2, h3 { margin: 0; color: inherit }
 .office { max-width: 76rem; margin-inline: auto; padding: 0 clamp(.7rem, 2.5vw, 1.6rem) 3rem; background: none; color: var(--cream) }
 main { padding: 0; outline: none }
 
+[role="tablist"] { gap: 1.6rem; margin: 0; border: 0; box-shadow: inset 0 -1px #f6eed933 }
+[role="tab"] { color: #f6eed9c0; font-size: 1rem }
+[role="tab"]:hover, [role="tab"][aria-selected="true"] { border-color: var(--gold); color: var(--cream) }
+[role="tabpanel"] { margin: 0; padding: 0 }
+:is([role="tab"], .quiet, .onward):focus-visible { outline: 2px solid var(--gold) }
+
 /* Papers lie on the left of the desk, and the map stays in view on the right. */
 .spread { display: grid; grid-template-columns: minmax(0, 1.08fr) minmax(0, 1fr); align-items: start; gap: 1.1rem 1.8rem; padding-top: 1rem }
 .spread > * { grid-column: 1 }

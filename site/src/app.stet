@@ -1,14 +1,32 @@
 import widgets/dialog
+import widgets/tabs
 import ./office
 import ./views/editor { Editor }
 import ./views/masthead { Masthead }
 import ./views/morning_post { MorningPost }
 import ./views/postbag { Postbag }
+import ./views/scrapbook { Scrapbook }
 
 view Page() {
   <div id="top" class="office light">
     <Masthead/>
-    <main id="main" tabindex="-1"><Desk/></main>
+    <tabs.Tabs
+      id="places"
+      aria-label="Places"
+      items={office.Place.all}
+      selected={office.place}
+      on.select={office.go_to(value)}
+    >
+      view label(place) { {place.label} }
+    </tabs.Tabs>
+    <main id="main" tabindex="-1">
+      <tabs.Panel id="places">
+        match office.place {
+          :desk => <Desk/>
+          :scrapbook => <Scrapbook/>
+        }
+      </tabs.Panel>
+    </main>
     <dialog.ConfirmDialog/>
   </div>
 }

@@ -7,6 +7,13 @@ import ./rules/game { Desk, Game }
 import ./rules/town { House }
 import ./rules/year { replay }
 
+pub table Place | label: Str {
+  desk          | "Desk"
+  scrapbook     | "Scrapbook"
+}
+
+pub var place = Place.desk
+
 live saved = storage.slot("aunt-prudence", Game {})
 
 // These stand between the save and the year, so that work at the desk doesn't replay the year.
@@ -21,6 +28,8 @@ pub live writer = if @desk.writer is some(house) and @year.postbag.has(house) {
 } else {
   none
 }
+
+pub fn go_to(next: Place) { @place = next }
 
 pub fn take_letter(house: House) {
   @saved.change(game => game.desk = Desk { is_post_read: true, writer: house })

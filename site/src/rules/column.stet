@@ -133,3 +133,8 @@ pub fn Column.responses(self) -> List<Response> { [@writers_response()] + @mista
 pub fn Column.is_writer_exposed(self) -> Bool {
   @roles[@draft.writer] == :took_personally(:exposed)
 }
+
+// How many people had their own trouble made worse, or were landed with another's.
+pub fn Column.harmed_count(self) -> Int {
+  @roles.count(role => role is :took_personally(:worsened) | :inherited(_))
+}

@@ -39,10 +39,7 @@ pub fn entries(column: Column) -> List<Entry> {
       reason: :reader_helped,
       count: column.mistaken_readers().count(reader => reader.outcome == :mended),
     },
-    Entry {
-      reason: :harmed,
-      count: column.roles.count(role => role is :took_personally(:worsened) | :inherited(_)),
-    },
+    Entry { reason: :harmed, count: column.harmed_count() },
   ]
   all.filter(entry => entry.count > 0)
 }
