@@ -57,6 +57,11 @@ pub fn send_to_press(draft: Draft) {
   turn_page()
 }
 
+pub fn take_holiday(back_in_week: Int) {
+  @saved.change(game => game.take_holiday(back_in_week))
+  turn_page()
+}
+
 // The button that was pressed has gone, so the focus and the scroll start again from the top.
 fn turn_page() {
   Window.focus("main")

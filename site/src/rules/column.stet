@@ -5,7 +5,7 @@ import ./details { Detail, Edits, all_fit, printed_details }
 import ./town { House, Person, Town, houses, town_size }
 
 // What the player sends to press.
-pub data Draft { writer: House, edits: Edits, reply: Reply }
+pub data Draft { writer: House, edits: Edits, reply: Reply, is_by_office_boy: Bool = false }
 
 pub type Role = bystander | took_personally(Outcome) | inherited(from: House)
 

@@ -12,3 +12,14 @@ test "play goes on after a saved draft that can't be printed" {
   game.send_to_press(answer)
   expect game.drafts == [answer]
 }
+
+test "a holiday keeps the player's columns, and stops at the end of the year" {
+  var game = Game {}
+  game.send_to_press(answer)
+  game.take_holiday(4)
+  expect game.drafts.map(draft => draft.is_by_office_boy) == [false, true, true]
+  game.take_holiday(4)
+  expect game.drafts.size == 3
+  game.take_holiday(99)
+  expect game.drafts.size == 52 and game.drafts[0] == answer
+}

@@ -20,3 +20,8 @@ pub fn print(tab: BrowserTab, counsel: Str = bill, manner: Str = flattery) {
   tab.click(manner)
   tab.click("Send to press")
 }
+
+pub fn take_holiday(tab: BrowserTab, length: Str) {
+  tab.click(length)
+  tab.click("Go on holiday")
+}

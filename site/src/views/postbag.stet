@@ -5,6 +5,7 @@ import ../rules/town { House, Person }
 import ../words/about
 import ../words/letter { letter_from }
 import ../words/phrases { phrase }
+import ./holiday { Holiday }
 import ./marks { postbag_marks }
 import ./portrait { Portrait }
 import ./town_map { TownMap, TroubleLegend }
@@ -26,6 +27,7 @@ pub view Postbag() {
       for house in office.year.postbag {
         <WaitingLetter house={house} writer={office.year.town[house]} week={office.year.week()}/>
       }
+      <Holiday/>
     </div>
     <aside>
       <TownMap town={office.year.town} week={office.year.week()} marks={@marks}>

@@ -15,6 +15,7 @@ pub view Scrap(column: Column, followed: House?, on.open) {
 
   <article class="scrap">
     <div class="pasted"><PrintedColumn column={column}/></div>
+    if column.draft.is_by_office_boy { <p class="aside">"Cyril wrote this one. I was away."</p> }
     <div class="author">
       <Portrait person={@writer.person} mood={mood_after(@writer.outcome)}/>
       <p>

@@ -1,0 +1,40 @@
+// A way to let some weeks go by.
+import widgets/dialog
+import widgets/toasts
+import ../office
+import ../rules/year { weeks_in_year }
+
+const short_holiday = 4
+
+action leave_for(weeks: Int) {
+  skip if running
+
+  back_in_week = office.year.week() + weeks
+  columns = weeks.with_noun("column", "columns")
+  is_meant = await dialog.confirm(
+    "Leave Cyril in charge?",
+    detail: "The office boy will write {columns} in your name. He is fourteen.",
+    accept: "Go on holiday",
+    decline: "Stay",
+  )
+  if not is_meant { return }
+
+  office.take_holiday(back_in_week)
+  toasts.show("Cyril wrote {columns}. See the scrapbook for the damage.")
+}
+
+pub view Holiday() {
+  live weeks_left = weeks_in_year - office.year.columns.size
+
+  <div class="holiday">
+    <span>"Or take a holiday:"</span>
+    if @weeks_left > short_holiday {
+      <button class="quiet small" on.click={leave_for(short_holiday)}>
+        "For {short_holiday} weeks"
+      </button>
+    }
+    <button class="quiet small" on.click={leave_for(@weeks_left)}>
+      "For the rest of the year"
+    </button>
+  </div>
+}
