@@ -74,3 +74,8 @@ main { padding: 0; outline: none }
 @media (prefers-reduced-motion: reduce) {
   * { animation: none !important; transition: none !important }
 }
+
+@media print {
+  html, body { background: none }
+  .masthead, [role="tablist"] { display: none !important }
+}

@@ -7,6 +7,7 @@ import ./views/masthead { Masthead }
 import ./views/morning_post { MorningPost }
 import ./views/postbag { Postbag }
 import ./views/scrapbook { Scrapbook }
+import ./views/year_end { YearEnd }
 
 view Page() {
   <div id="top" class="office light">
@@ -36,6 +37,8 @@ view Page() {
 view Desk() {
   if not office.desk.is_post_read and office.year.columns.last() is some(column) {
     <MorningPost column={column} key={column.week}/>
+  } else if office.year.is_over() {
+    <YearEnd/>
   } else if office.writer is some(house) {
     <Editor house={house}/>
   } else {

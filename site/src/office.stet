@@ -62,6 +62,12 @@ pub fn take_holiday(back_in_week: Int) {
   turn_page()
 }
 
+pub fn begin_new_year() {
+  @saved.set(Game { seed: Random.below(1_000_000_000) })
+  @place = :desk
+  turn_page()
+}
+
 // The button that was pressed has gone, so the focus and the scroll start again from the top.
 fn turn_page() {
   Window.focus("main")

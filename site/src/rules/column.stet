@@ -9,6 +9,9 @@ pub data Draft { writer: House, edits: Edits, reply: Reply, is_by_office_boy: Bo
 
 pub type Role = bystander | took_personally(Outcome) | inherited(from: House)
 
+// Whether someone had their own trouble made worse, or was landed with another's.
+pub fn Role.is_harmed(self) -> Bool { self is :took_personally(:worsened) | :inherited(_) }
+
 // Other files can't build or change a Column, so every one that the page shows keeps these rules.
 pub type Column {
   pub readonly week: Int,
@@ -134,7 +137,4 @@ pub fn Column.is_writer_exposed(self) -> Bool {
   @roles[@draft.writer] == :took_personally(:exposed)
 }
 
-// How many people had their own trouble made worse, or were landed with another's.
-pub fn Column.harmed_count(self) -> Int {
-  @roles.count(role => role is :took_personally(:worsened) | :inherited(_))
-}
+pub fn Column.harmed_count(self) -> Int { @roles.count(role => role.is_harmed()) }

@@ -1,6 +1,6 @@
 // Looking back over the columns so far.
 import ./column { Column }
-import ./town { House }
+import ./town { House, houses }
 
 // Someone who acted on several columns is counted once for each.
 pub data Totals { mistaken: Int, mended: Int, harmed: Int, exposed: Int }
@@ -19,4 +19,28 @@ pub fn totals_of(columns: [Column]) -> Totals {
 // The columns that this person wrote, acted on or was landed with a trouble by.
 pub fn columns_touching(columns: [Column], house: House) -> List<Column> {
   columns.filter(column => column.roles[house] != :bystander)
+}
+
+pub data Winner { house: House, times: Int }
+
+// Whoever most often acted on a column that wasn't about them. A tie goes to the first house.
+pub fn most_suggestible(columns: [Column]) -> Winner? {
+  most_often(columns.flat_map(column => column.mistaken_readers().map(reader => reader.house)))
+}
+
+// Whoever was most often left worse off.
+pub fn most_put_upon(columns: [Column]) -> Winner? {
+  most_often(columns.flat_map(column => houses().filter(house => column.roles[house].is_harmed())))
+}
+
+fn most_often(mentions: [House]) -> Winner? {
+  tallies = houses().map(house => Winner { house, times: mentions.count(other => other == house) })
+  tallies.filter(tally => tally.times > 0).min_by(tally => (-tally.times, tally.house))
+}
+
+// The column that the most people took for their own. A tie goes to the earliest.
+pub fn most_followed(columns: [Column]) -> Column? {
+  columns
+    .filter(column => not column.is_writer_exposed())
+    .min_by(column => (-column.mistaken_readers().size, column.week))
 }

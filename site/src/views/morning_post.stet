@@ -39,7 +39,13 @@ pub view MorningPost(column: Column) {
           "Open {(@responses.size - @opened).with_noun("more letter", "more letters")}"
         </button>
       }
-      <button class="onward" on.click={office.open_postbag()}>"On to this week’s letters"</button>
+      <button class="onward" on.click={office.open_postbag()}>
+        if office.year.is_over() {
+          "On to the year’s reckoning"
+        } else {
+          "On to this week’s letters"
+        }
+      </button>
     </div>
   </div>
 }

@@ -14,3 +14,5 @@ b { color: color-mix(in srgb, var(--tone) 78%, black); white-space: nowrap }
 .followed { background: #fff3a8; font-weight: 700; text-decoration: underline }
 button { justify-self: start; color: var(--ink); font-size: .85rem; font-style: normal; text-decoration: underline }
 .aside { color: #7d2018; font-size: .88rem }
+
+@media print { button { display: none } }

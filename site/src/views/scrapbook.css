@@ -30,3 +30,10 @@ dd { margin: 0; font-size: 1.9rem; font-weight: 700; font-variant-numeric: linin
 @media (max-width: 40rem) {
   .scrapbook { padding: 1.1rem .9rem 1.6rem; background: #dfc9a0 }
 }
+
+footer { display: flex; flex-wrap: wrap; justify-content: center; gap: .7rem; margin-top: 1.2rem }
+
+@media print {
+  .scrapbook { padding: 0; background: none; box-shadow: none }
+  label, footer { display: none }
+}

@@ -6,6 +6,7 @@ import ../rules/review { columns_touching, totals_of }
 import ../rules/town { House, houses }
 import ../words/calendar { date_of }
 import ./follow_up_letter { FollowUpLetter }
+import ./new_year { NewYearButton }
 import ./scrap { Scrap }
 
 pub view Scrapbook() {
@@ -36,6 +37,12 @@ pub view Scrapbook() {
       </div>
     }
   </div>
+  if not office.year.columns.is_empty() {
+    <footer>
+      <button class="quiet" on.click={Window.print()}>"Print the scrapbook"</button>
+      <NewYearButton/>
+    </footer>
+  }
   if office.year.columns.first_where(column => column.week == @opened_week) is some(column) {
     <Bundle column={column} on.close={@opened_week = none}/>
   }

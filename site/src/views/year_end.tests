@@ -1,0 +1,70 @@
+import json
+import test_tabs { BrowserTab, css, open_tab }
+import ../rules/advice { Reply }
+import ../rules/column { Draft }
+import ../rules/details { Edits }
+import ../rules/game { Game }
+import ../rules/year { Year }
+import ./playing { take_holiday }
+
+with test_tabs
+
+// In the first week, the cat owners of Church Walk act and sales rise by 8. In every later week,
+// the writer is exposed.
+fn a_year_of_betrayal() -> BrowserTab {
+  var played = Year(90)
+  reply = Reply { counsel: :bill, manner: :flattery }
+  _ = played.print(Draft {
+    writer: 0,
+    edits: Edits { trade: :cut, trouble: :cut, temper: :cut },
+    reply,
+  })
+
+  while not played.is_over() {
+    _ = played.print(Draft { writer: played.postbag[0], edits: Edits {}, reply })
+  }
+
+  tab = open_tab("/")
+  tab.store(:local, "aunt-prudence", json.encode(Game {
+    drafts: played.columns.map(column => column.draft),
+  }))
+
+  tab.click("On to the year’s reckoning")
+  tab
+}
+
+test "the reckoning gives the year's figures and prizes" {
+  tab = a_year_of_betrayal()
+  expect tab.texts(css(".week, .circulation, .reckoning h2"))
+    == ["Year’s end", "0", "A Public Nuisance"]
+  expect tab.texts(css(".reckoning li p")) == [
+    "Mr Entwistle took someone else’s advice once.",
+    "Mr Entwistle was left worse off once.",
+    "Mrs Pargeter was in print on 1 January, and 3 other readers acted.",
+  ]
+
+  // The line goes 500, 508, 483 and on down to nothing, where 600 is at y = 10 and 0 at y = 130.
+  expect tab.texts(css(".chart .copies")) == ["0", "300", "600"]
+  points = tab.attribute(css("polyline"), "points") else panic("there's no line")
+  expect points.starts_with("44,30 53,29 62,34 ") and points.ends_with(" 512,130")
+
+  tab.click("Open the scrapbook")
+  expect tab.texts(css(".figures dd")) == ["52", "3", "1", "2", "51"]
+}
+
+test "a new year clears the scrapbook only once that's confirmed, and brings new people" {
+  tab = open_tab("/")
+  take_holiday(tab, "For the rest of the year")
+  tab.click("Next")
+  tab.click("Begin a new year")
+  tab.click("Keep it")
+  expect tab.texts(css(".week")) == ["Year’s end"]
+  tab.click("Begin a new year")
+  tab.click("Throw it out")
+  expect tab.texts(css(".week, .circulation")) == ["Week 1 of 52", "500"]
+
+  writers = tab.texts(css(".waiting strong"))
+  expect writers.size == 3 and writers != ["Miss Thring", "Mrs Pargeter", "Miss Quill"]
+  tab.reload()
+  expect tab.texts(css(".waiting strong")) == writers
+}
