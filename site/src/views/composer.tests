@@ -15,7 +15,7 @@ test "a column can't go to press until the reply is whole, and the proof shows w
   expect not tab.is_disabled("Send to press")
   expect tab.texts(css(".printed-reply")) == ["{bill} {flattery} Chin up, dear."]
   expect tab.texts(css(".printed-letter")) == [
-    "I have nobody else to turn to. I live north of the river. I am plagued by someone under my own roof. I should add that the person is dreadfully proud. Short of emigrating, what do you advise?",
+    "I shall be brief, as I am upset. I live north of the river. I am plagued by someone under my own roof. I should add that my tormentor is dreadfully proud. What does one do?",
   ]
 }
 

@@ -9,4 +9,5 @@ small { color: var(--faded-ink); font-size: .84rem }
 
 /* The reader has cut the advice out of the paper and pasted it in. */
 blockquote { justify-self: start; margin: .1rem 0 .1rem .8rem; padding: .3rem .7rem; border: 0; background: var(--newsprint); box-shadow: 0 1px 2px #0004; color: inherit; font-size: .9rem; font-weight: 700; white-space: pre-wrap; rotate: -.6deg }
-.closing { color: var(--pencil); font-style: italic; text-align: right }
+footer { display: flex; flex-wrap: wrap-reverse; align-items: baseline; gap: 0 1rem; font-style: italic }
+.closing { margin-left: auto; color: var(--pencil); text-align: right }

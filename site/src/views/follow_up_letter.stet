@@ -31,6 +31,9 @@ pub view FollowUpLetter(column: Column, response: Response) {
     <p>{@letter.opening}</p>
     <blockquote>{@letter.quotation}</blockquote>
     <p class="report">{@letter.report}</p>
-    <p class="closing">"{@letter.closing}, {response.person.name()}"</p>
+    <footer>
+      <small>"P.S. {@letter.postscript}"</small>
+      <p class="closing">"{@letter.closing}, {response.person.name()}"</p>
+    </footer>
   </article>
 }

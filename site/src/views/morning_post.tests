@@ -17,7 +17,7 @@ test "the post is from just those whom the details fit, and each quotes the prin
   expect tab.texts(css(".follow-up h3"))
     == ["Mrs Pargeter", "Mr Entwistle", "Mr Applejohn", "Miss Quill"]
   expect tab.texts(css(".follow-up .stamp")) == ["mended", "made worse", "made worse", "no better"]
-  expect tab.texts(css(".follow-up small"))[..2]
+  expect tab.texts(css(".follow-up header small"))[..2]
     == ["Really wrote it, and had a proud lodger", "Did not write it, and had a timid admirer"]
   expect tab.texts(css(".printed-reply, blockquote")) == List.filled(5, reply)
   expect tab.texts(css(".sales dt")) == [

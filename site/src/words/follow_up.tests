@@ -1,8 +1,9 @@
 import random
-import ../rules/advice { Counsel }
+import ../rules/advice { Counsel, Reply }
 import ../rules/column { Draft, publish }
 import ../rules/details { Edits }
-import ../rules/samples { all_cut, only_baker, sample_column }
+import ../rules/facts { Trouble }
+import ../rules/samples { all_cut, only_baker, sample_column, sample_town }
 import ../rules/town { generate }
 
 fn letters(column: Column) -> List<FollowUp> {
@@ -13,10 +14,10 @@ test "each reader tells what the advice did to their own trouble" {
   column = sample_column(only_baker)
   heir = column.town[column.response_of(1)?.heir else panic("no heir")].name()
   expect letters(column).map(letter => letter.report) == [
-    "I presented my lodger with a bill, itemised down to the soap. When my lodger asked why, I laid on the flattery with a trowel, and was told that it was high time somebody noticed. He has paid in full, and has gone to live with an aunt in Hove.",
-    "I presented my lodger with a bill, itemised down to the soap. When my lodger asked why, I laid on the flattery with a trowel, and the poor creature bolted in terror. He has left in a huff, and is now not paying rent to {heir}.",
-    "I presented my sister with a bill. When my sister asked why, I laid on the flattery with a trowel, and was told that it was high time somebody noticed. She has been very nice about it, and remains in command.",
-    "I sent the trombonist next door a bill for lost sleep. When my neighbour asked why, I laid on the flattery with a trowel, and the poor creature bolted in terror. He is raising the money by giving lessons.",
+    "I presented my lodger with a bill, itemised down to the soap. When my lodger asked why, I laid on the flattery with a trowel, and was graciously asked to go on. He had thought that it was all a present, and has settled up and gone to sea.",
+    "I presented my lodger with a bill, itemised down to the soap. When my lodger asked why, I laid on the flattery with a trowel, and was begged, from behind a curtain, to stop. He has left in a huff, and is now not paying rent to {heir}.",
+    "I presented my sister with a bill. When my sister asked why, I laid on the flattery with a trowel, and was graciously asked to go on. We have kissed and made up, and she has told me to go to bed.",
+    "I sent the trombonist next door a bill for lost sleep. When my neighbour asked why, I laid on the flattery with a trowel, and was begged, from behind a curtain, to stop. He feels that he has now paid for the nights, and means to use them.",
   ]
 }
 
@@ -47,5 +48,14 @@ test "every follow-up quotes the whole reply" (seed: Int, draft: Draft) {
 
 test "no story is told twice" {
   all = Trouble.all.flat_map(trouble => Counsel.all.map(counsel => story(trouble, counsel)))
-  expect Set.of(all.map(told => told.deed) + all.map(told => told.ending)).size == 72
+  expect Set.of(all.map(told => told.deed) + all.flat_map(told => told.endings)).size == 120
+}
+
+test "two readers in the same plight tell it differently" {
+  var people = sample_town()
+  people[1].situation = people[0].situation
+  var rng = random.new(1)
+  draft = Draft { writer: 0, edits: Edits {}, reply: Reply { counsel: :bill, manner: :flattery } }
+  [first, second] = letters(publish(1, people, draft, edit rng)) else panic("two should reply")
+  expect first.report != second.report and first.postscript != second.postscript
 }

@@ -25,6 +25,15 @@ const openings: List<Text> = [
   "Matters have come to a head.",
   "I shall be brief, as I am upset.",
   "I have tried counting to ten.",
+  "I am told that I have the patience of a saint.",
+  "I ask on nobody’s behalf but my own.",
+  "Please do not think me bitter.",
+  "It is three in the morning.",
+  "I was brought up not to make a fuss.",
+  "I have prayed about this, and am now trying you.",
+  "I am generally thought to be easy-going.",
+  "Something has got to be done.",
+  "Forgive the blots.",
 ]
 
 const questions: List<Text> = [
@@ -35,11 +44,30 @@ const questions: List<Text> = [
   "What would you do in my place?",
   "Short of emigrating, what do you advise?",
   "How is one to go on?",
+  "Is it me?",
+  "Where will it end?",
+  "Is there a law?",
+  "What does one do?",
+  "Would it be wrong to scream?",
+  "Can you help?",
+  "Is this all that life holds?",
 ]
 
 const pen_names: List<Text> = [
   "Perplexed", "At My Wits’ End", "Sorely Tried", "Long-Suffering", "A Ratepayer", "Sleepless",
   "Not Made of Stone", "Put Upon", "Quietly Seething", "A Constant Reader", "Only Human",
+  "Much Provoked",
+  "Frayed",
+  "Pro Bono Publico",
+  "Distraught",
+  "A Worm Turning",
+  "Fed Up",
+  "Anxious",
+  "One Who Has Had Enough",
+  "Nonplussed",
+  "Hard Done By",
+  "Baffled",
+  "In Two Minds",
 ]
 
 table postscripts(trouble: Trouble) -> [Str; 5] {

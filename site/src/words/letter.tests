@@ -16,7 +16,7 @@ fn printed(edits: Edits) -> Text {
 
 test "a letter is printed with just the details that were left in" {
   expect printed(Edits {})
-    == "Help. I live in Mill Lane. I am a baker. I keep a cat. I am plagued by my lodger, who neither pays nor leaves. The person is dreadfully proud. Well?"
+    == "Help. I live in Mill Lane. I am a baker. I keep a cat. I am plagued by my lodger, who neither pays nor leaves. The person who vexes me is dreadfully proud. Well?"
   expect printed(Edits { street: :blurred, trade: :cut, trouble: :blurred, temper: :cut })
     == "Help. I live north of the river. I keep a cat. I am plagued by someone under my own roof. Well?"
   expect printed(all_cut) == "Help. Well?"

@@ -47,11 +47,8 @@ pub table leads(topic: Topic) -> [Str; 3] {
   :trade   => ["I am", "I am, I hope respectably,", "By day I am"]
   :pet     => ["I keep", "For company I keep", "I am fond of animals, and keep"]
   :trouble => ["I am plagued by", "I am being driven distracted by", "My days are darkened by"]
-  :temper  => ["The person is", "I should add that the person is", "The difficulty is that the person is"]
+  :temper  => ["The person who vexes me is", "I should add that my tormentor is", "The cause of all my grief is"]
 }
-
-// Picks among ways of saying the same thing. The same `voice` always gets the same one.
-pub fn variant(choices: [Str], voice: Int) -> Text { choices[voice.floor_mod(choices.size)] }
 
 // Joins ["a", "b", "c"] as "a, b and c".
 pub fn in_a_list(items: [Text]) -> Text {

@@ -1,0 +1,180 @@
+// The stock of things that people say in a follow-up letter.
+import ../rules/advice { Manner, Outcome }
+import ../rules/facts { Pet, Temper, Trouble }
+
+pub const recognitions: List<Text> = [
+  "I do not remember writing to you, but I knew myself at once.",
+  "Somebody has written to you on my behalf, and I can guess who.",
+  "You changed the name, but you did not fool me.",
+  "I read your column and had to sit down. How did you know?",
+  "I had been meaning to write, and it seems that I did.",
+  "It was tactful of you to pretend that the letter came from someone else.",
+  "I dropped my toast when I saw my own life in the Gazette.",
+  "I must have written in my sleep.",
+  "I shall not ask who told you.",
+  "It is a strange thing to open the paper and meet oneself.",
+  "I had thought that nobody had noticed.",
+]
+
+pub table culprit(trouble: Trouble) -> Str {
+  :lodger              => "my lodger"
+  :sister              => "my sister"
+  :ladder or :trombone => "my neighbour"
+  :admirer             => "my admirer"
+  :marrow              => "my rival"
+}
+
+pub table receptions(manner: Manner, temper: Temper) -> List<Text> {
+  :tea      | :proud     => [
+    "which was taken for pity, and the cup was put down very slowly",
+    "and was asked whether I thought that I was speaking to an invalid",
+  ]
+  :tea      | :timid     => [
+    "and we both had a little cry and a second cup",
+    "and was thanked, in a whisper, for not shouting",
+  ]
+  :tea      | :forgetful => [
+    "once with each cup, and by the fifth it had gone in",
+    "and spelt out the main points in sugar lumps, which did it",
+  ]
+  :tea      | :brazen    => [
+    "and was told that the tea was weak and so was I",
+    "and lost the argument and a whole plate of scones",
+  ]
+  :flattery | :proud     => [
+    "and was told that it was high time somebody noticed",
+    "and was graciously asked to go on",
+  ]
+  :flattery | :timid     => [
+    "and the poor creature bolted in terror",
+    "and was begged, from behind a curtain, to stop",
+  ]
+  :flattery | :forgetful => [
+    "but by the end neither of us could recall the question",
+    "and was asked whom we were talking about",
+  ]
+  :flattery | :brazen    => [
+    "and every word was accepted as simple fact",
+    "and was congratulated on my judgement",
+  ]
+  :writing  | :proud     => [
+    "so that it need never be mentioned aloud, which was appreciated",
+    "on the good paper, and had a most handsome reply",
+  ]
+  :writing  | :timid     => [
+    "but the envelope was taken for a summons and caused a panic",
+    "but it was too frightening to open, and the worst was assumed",
+  ]
+  :writing  | :forgetful => [
+    "and the note is pinned up, and is taken to heart afresh each day",
+    "in triplicate, and the third copy got through",
+  ]
+  :writing  | :brazen    => [
+    "and my note was read aloud in the Red Lion, with voices",
+    "and it came back with marks out of ten",
+  ]
+  :vicar    | :proud     => [
+    "and shall never be forgiven for having a witness",
+    "and was told that nothing less than a bishop would have done",
+  ]
+  :vicar    | :timid     => [
+    "who was a great comfort and did all the talking",
+    "who held everybody’s hand until it was over",
+  ]
+  :vicar    | :forgetful => [
+    "but the two of them got on to something else entirely",
+    "who was mistaken for the man about the drains",
+  ]
+  :vicar    | :brazen    => [
+    "who had only to raise one eyebrow",
+    "who mentioned Hell, quite pleasantly, and was heeded",
+  ]
+}
+
+pub table stalemates(trouble: Trouble) -> List<Text> {
+  :lodger   => [
+    "We are on excellent terms, and he still neither pays nor leaves.",
+    "He was charming about it, and is still on the sofa.",
+  ]
+  :sister   => [
+    "She has been very nice about it, and remains in command.",
+    "We have kissed and made up, and she has told me to go to bed.",
+  ]
+  :ladder   => [
+    "We parted the best of friends. He still has the ladder.",
+    "There is no ill will, and no ladder.",
+  ]
+  :trombone => [
+    "There are no hard feelings, and no less trombone.",
+    "He quite understood, and went back to his scales.",
+  ]
+  :admirer  => [
+    "It was all very civil, and the verses continue by every post.",
+    "No harm was done, and I have had a sonnet about it.",
+  ]
+  :marrow   => [
+    "We shook hands, but I saw him look at the marrow.",
+    "We are being very polite, and he is still at the fence.",
+  ]
+}
+
+// A trouble with no heir has left town.
+pub fn departure(trouble: Trouble, heir: Text?) -> Text {
+  name = heir else "somebody in the next town"
+  match trouble {
+    :lodger => "He has left in a huff, and is now not paying rent to {name}."
+    :sister => "She has gone off in a huff, and put ideas into the head of the sister of {name}."
+    :ladder => "He has flung my ladder back over the hedge, and borrowed one from {name}."
+    :trombone => "He has taken umbrage, and now practises under the window of {name}."
+    :admirer => "I am no longer adored. The verses are now going to {name}."
+    :marrow => "He has stalked off, and turned his attentions to the marrow of {name}."
+  }
+}
+
+pub table disgrace(trouble: Trouble) -> Str {
+  :lodger   => "He is staying on, to get over the hurt."
+  :sister   => "She has had it framed, and is staying until I am sorry."
+  :ladder   => "He is keeping the ladder as damages, and boys shout “Rungs!” at me in the street."
+  :trombone => "He is setting it to music, and the whole street knows the words."
+  :admirer  => "It has been taken as a declaration, and people wink at me in the post office."
+  :marrow   => "He now knows that I am rattled, and so, I think, does the marrow."
+}
+
+pub table closings(outcome: Outcome) -> List<Text> {
+  :mended    => ["Yours in gratitude", "Your devoted reader"]
+  :passed_on => ["Yours, a little guiltily", "Yours, relieved but uneasy"]
+  :unchanged => ["Yours, much as before", "Yours, no further forward"]
+  :worsened  => ["Yours coldly", "Yours in reduced circumstances"]
+  :exposed   => ["Yours, from behind the curtains", "Yours, as everybody knows"]
+}
+
+pub table postscripts(pet: Pet) -> List<Text> {
+  :cat    => [
+    "The cat saw the whole thing, and did nothing.",
+    "The cat is sitting on your column as I write.",
+    "Excuse the paw mark.",
+    "The cat has no opinion.",
+    "The cat has taken the other side.",
+  ]
+  :dog    => [
+    "The dog enjoyed every minute.",
+    "The dog has buried the Gazette. I do not think that it is a comment.",
+    "The dog thinks that it was all his fault.",
+    "Excuse the corner. The dog had it.",
+    "The dog slept through it.",
+  ]
+  :parrot => [
+    "The parrot now has your advice by heart.",
+    "The parrot has been telling callers.",
+    "The parrot does both our voices.",
+    "I have had to cover the parrot.",
+    "Your column now lines the parrot’s cage, face up.",
+  ]
+  :hens   => [
+    "The hens have been talking of nothing else.",
+    "I enclose an egg.",
+    "The hens knew all along.",
+    "One of the hens is now called Prudence.",
+    "The excitement has put the hens off laying.",
+  ]
+}
