@@ -5,6 +5,7 @@ import ./office
 import ./views/editor { Editor }
 import ./views/masthead { Masthead }
 import ./views/morning_post { MorningPost }
+import ./views/notebook { Notebook }
 import ./views/postbag { Postbag }
 import ./views/scrapbook { Scrapbook }
 import ./views/year_end { YearEnd }
@@ -26,6 +27,7 @@ view Page() {
         match office.place {
           :desk => <Desk/>
           :scrapbook => <Scrapbook/>
+          :notebook => <Notebook/>
         }
       </tabs.Panel>
     </main>

@@ -10,6 +10,7 @@ import ./rules/year { replay }
 pub table Place | label: Str {
   desk          | "Desk"
   scrapbook     | "Scrapbook"
+  notebook      | "Notebook"
 }
 
 pub var place = Place.desk

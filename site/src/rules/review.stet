@@ -44,3 +44,10 @@ pub fn most_followed(columns: [Column]) -> Column? {
     .filter(column => not column.is_writer_exposed())
     .min_by(column => (-column.mistaken_readers().size, column.week))
 }
+
+// How often this person has acted on a column that wasn't about them.
+pub fn times_mistaken(columns: [Column], house: House) -> Int {
+  columns.count(
+    column => house != column.draft.writer and column.roles[house] is :took_personally(_)
+  )
+}

@@ -1,0 +1,31 @@
+import test_tabs { css, open_tab }
+import ./playing { pencil, print }
+
+with test_tabs
+
+test "the address book shows confided troubles, and learns more from the follow-ups" {
+  tab = open_tab("/")
+  tab.click("Notebook")
+  tab.type(css("input[type=search]"), "Entwistle")
+  expect tab.texts(css("tbody td"))
+    == ["Mr Entwistle", "Church Walk", "joiner", "cat", "not confided", "not confided", "0"]
+
+  tab.click("Desk")
+  tab.click("Answer Mrs Pargeter")
+  pencil(tab, ["Cut the trade", "Cut the trouble", "Cut the temper"])
+  print(tab)
+  tab.click("Notebook")
+  tab.type(css("input[type=search]"), "Entwistle")
+  expect tab.texts(css("tbody td"))[4..] == ["admirer", "timid", "1"]
+
+  // Her lodger has gone, and she hasn't said what came next.
+  tab.type(css("input[type=search]"), "Pargeter")
+  expect tab.texts(css("tbody td"))[4..] == ["not confided", "not confided", "0"]
+}
+
+test "a search finds two of the seven lodgers, since the rest are still secret" {
+  tab = open_tab("/")
+  tab.click("Notebook")
+  tab.type(css("input[type=search]"), "lodger")
+  expect tab.texts(css("tbody td:first-child")) == ["Mrs Pargeter", "Mr Chudley"]
+}
