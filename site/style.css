@@ -23,17 +23,18 @@
   --lift: 0 1px 2px #0005, 0 6px 18px #0004;
 }
 
-html { background: var(--baize) }
+html { background: var(--baize); color-scheme: light }
 body { background: radial-gradient(120% 70% at 50% 0, #33594c, transparent) no-repeat; color: var(--cream) }
 p { margin: 0 }
 h2, h3 { margin: 0; color: inherit }
 
 .office { max-width: 76rem; margin-inline: auto; padding: 0 clamp(.7rem, 2.5vw, 1.6rem) 3rem; background: none; color: var(--cream) }
+dialog.confirm, .toast { background: var(--paper); color: var(--ink) }
 main { padding: 0; outline: none }
 
-[role="tablist"] { gap: 1.6rem; margin: 0; border: 0; box-shadow: inset 0 -1px #f6eed933 }
+[role="tablist"] { --foreground: var(--gold); gap: 1.6rem; margin: 0; border: 0; box-shadow: inset 0 -1px #f6eed933 }
 [role="tab"] { color: #f6eed9c0; font-size: 1rem }
-[role="tab"]:hover, [role="tab"][aria-selected="true"] { border-color: var(--gold); color: var(--cream) }
+[role="tab"]:hover, [role="tab"][aria-selected="true"] { color: var(--cream) }
 [role="tabpanel"] { margin: 0; padding: 0 }
 :is([role="tab"], .quiet, .onward):focus-visible { outline: 2px solid var(--gold) }
 

@@ -19,7 +19,7 @@ pub view Scrap(column: Column, followed: House?, on.open) {
     <div class="author">
       <Portrait person={@writer.person} mood={mood_after(@writer.outcome)}/>
       <p>
-        "Really "
+        "Really from "
         <Name column={column} response={@writer} followed={followed}/>": "
         <Verdict outcome={@writer.outcome}/>
       </p>
@@ -54,7 +54,7 @@ view Verdict(outcome: Outcome) {
 
 view Name(column: Column, response: Response, followed: House?) {
   <span class="name" class.followed={followed == response.house}>{response.person.name()}</span>
-  " ({response.person.situation.trouble.label}"
+  " (re: {response.person.situation.trouble.label}"
   if response.heir is some(heir) {
     ", gone to "
     <span class="name" class.followed={followed == heir}>{column.town[heir].name()}</span>

@@ -29,11 +29,11 @@ test "each column is annotated with who really acted on it" {
   expect tab.texts(css(".figures dd")) == ["2", "3", "1", "2", "1"]
   expect tab.texts(css(".clipping small")) == ["1 January", "8 January"]
   expect tab.texts(css(".author p, .also, .scrap li")) == [
-    "Really Mrs Pargeter (lodger): mended",
+    "Really from Mrs Pargeter (re: lodger): mended",
     "Also acted on, in error, by 3:",
-    "no better — Miss Quill (sister)",
-    "made worse — Mr Entwistle (admirer), Mr Applejohn (trombonist)",
-    "Really Mrs Eames (admirer): exposed",
+    "no better — Miss Quill (re: sister)",
+    "made worse — Mr Entwistle (re: admirer), Mr Applejohn (re: trombonist)",
+    "Really from Mrs Eames (re: admirer): exposed",
     "It fitted nobody else, so nobody acted.",
   ]
 }
