@@ -9,7 +9,7 @@ pub fn pencil(tab: BrowserTab, marks: [Str]) {
 pub fn marked(tab: BrowserTab, mark: Str) -> List<Int> {
   List
     .filled_by(40, house => Int(house))
-    .filter(house => tab.count(css(".plot.{mark}:nth-child({house + 1} of .plot)")) == 1)
+    .filter(house => tab.count(css("#house-{house}.{mark}")) == 1)
 }
 
 pub const bill = "Present them with a bill."

@@ -1,7 +1,7 @@
 // The map of Little Tattling, and a card about whichever house is pointed at.
 import ../rules/advice { Outcome }
 import ../rules/facts { Trouble }
-import ../rules/town { House, Person, Town, houses }
+import ../rules/town { House, Person, Town, houses, houses_per_street }
 import ../words/about
 import ./house { Building }
 import ./marks { Mark, style_of }
@@ -14,12 +14,20 @@ import ./symbols { OutcomeIcon, TroubleIcon }
 pub view TownMap(town: Town, week: Int, marks: [Mark], children: view()) {
   var inspected: House? = none
 
+  // The map is one stop for the Tab key, and the arrow keys go from house to house.
+  var focused: House = 0
+
   <figure class="town-map" on.mouseleave={@inspected = none}>
     <svg
       class="map"
       viewBox="0 0 {map_width} {map_height}"
       role="group"
       aria-label="Map of Little Tattling"
+      on.keydown={
+        next = neighbour(@focused, event.key) else return
+        event.prevent_default()
+        Window.focus("house-{next}")
+      }
     >
       <Scenery week={week}/>
       for house in houses() {
@@ -31,7 +39,9 @@ pub view TownMap(town: Town, week: Int, marks: [Mark], children: view()) {
           person={town[house]}
           mark={marks[house]}
           is_inspected={@inspected == house}
-          on.inspect={@inspected = house}
+          tabindex={if @focused == house { 0 } else { -1 }}
+          on.pointerenter={@inspected = house}
+          on.focus={(@focused, @inspected) = (house, house)}
         />
       }
     </svg>
@@ -45,18 +55,27 @@ pub view TownMap(town: Town, week: Int, marks: [Mark], children: view()) {
   </figure>
 }
 
-view Plot(house: House, person: Person, mark: Mark, is_inspected: Bool, on.inspect) {
+fn neighbour(house: House, key: Str) -> House? {
+  match key {
+    "ArrowLeft" => House.of(house - 1)
+    "ArrowRight" => House.of(house + 1)
+    "ArrowUp" => House.of(house - houses_per_street)
+    "ArrowDown" => House.of(house + houses_per_street)
+    else => none
+  }
+}
+
+view Plot(house: House, person: Person, mark: Mark, is_inspected: Bool, ...g) {
   live place = doorstep(house)
 
   <g
+    id="house-{house}"
     class="plot {style_of(mark)}"
     class.inspected={is_inspected}
     transform="translate({@place.0} {@place.1})"
     role="img"
-    tabindex="0"
     aria-label={if mark == :unmarked { person.name() } else { "{person.name()} {mark.note()}" }}
-    on.pointerenter={on.inspect()}
-    on.focus={on.inspect()}
+    ...
   >
     <rect class="halo" x="-25" y="-58" width="58" height="62" rx="10"/>
     <g class="home"><Building person={person}/></g>

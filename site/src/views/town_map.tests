@@ -21,3 +21,11 @@ test "a house's card gives its owner's trouble only if that was confided" {
   expect tab.texts(css(".person-card p"))[1] == "Trouble: not confided. Spirits: middling."
   expect tab.count(css(`[aria-label="Dr Okafor"] .pin`)) == 0
 }
+
+test "the map is one stop for Tab, and the arrow keys walk round it" {
+  tab = open_tab("/")
+  tab.focus(css("#house-0"))
+  for key in ["left", "up", "down", "right"] { tab.press(key) }
+  expect tab.texts(css(".person-card strong")) == ["Miss Gosling"]
+  expect tab.count(css(`.plot[tabindex="0"]`)) == 1
+}
