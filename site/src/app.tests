@@ -1,0 +1,75 @@
+import test_tabs { css, open_tab }
+import ./views/playing { bill, flattery, pencil, print }
+
+with test_tabs
+
+test "a whole year can be played by hand, and every follow-up quotes its own column" {
+  set_time_limit(3m)
+  tab = open_tab("/")
+  for week in 1..=52 {
+    expect tab.texts(css(".week")) == ["Week {week} of 52"]
+    tab.click(css(".waiting:first-of-type button"))
+    pencil(tab, ["Cut the street", "Cut the pet", "Cut the trouble", "Cut the temper"])
+    tab.type("A last word of your own", "Week {week}.")
+    print(tab)
+    expect tab.texts(css("blockquote")) == List.filled(5, "{bill} {flattery} Week {week}.")
+    tab.click("Next")
+  }
+
+  tab.click("Open the scrapbook")
+  expect tab.count(css(".scrap")) == 52
+}
+
+test "a double click on the press prints one column" {
+  tab = open_tab("/")
+  tab.click("Answer Mrs Pargeter")
+  pencil(tab, ["Cut the trade", "Cut the pet", bill, flattery])
+  tab.double_click("Send to press")
+  expect tab.texts(css(".week")) == ["Week 2 of 52"]
+}
+
+test "a damaged save still leaves a game to play" {
+  for text in ["not JSON", `{"desk":{"writer":40}}`, `{"desk":{"writer":1}}`] {
+    tab = open_tab("/")
+    tab.store(:local, "aunt-prudence", text)
+    tab.reload()
+    expect tab.count(css(".waiting")) == 3
+    tab.close()
+  }
+}
+
+test "the game goes on when the browser won't save it" {
+  tab = open_tab("/")
+  tab.set_storage_full(true)
+  tab.click("Answer Mrs Pargeter")
+  pencil(tab, ["Cut the trade", "Cut the pet"])
+  print(tab)
+  expect tab.texts(css(".week, .circulation")) == ["Week 2 of 52", "528"]
+}
+
+test "every screen fits a small phone, even with a long unbroken last word" {
+  set_time_limit(2m)
+  tab = open_tab("/")
+  tab.resize(340, 700)
+  expect not tab.overflows_horizontally(css("html"))
+  tab.click("Answer Miss Thring")
+  tab.type("A last word of your own", "w".repeat(140))
+  for step in [
+    "Cut the trade",
+    "Cut the street",
+    "Cut the pet",
+    bill,
+    flattery,
+    "Send to press",
+    "Scrapbook",
+    "Notebook",
+  ] {
+    tab.click(step)
+    expect not tab.overflows_horizontally(css("html"))
+  }
+}
+
+test "random clicking never breaks the page" {
+  set_time_limit(2m)
+  open_tab("/").run_random_steps(120)
+}
