@@ -24,7 +24,7 @@ pub fn town_after(column: Column, edit rng: Rng) -> Town {
 }
 
 // What each role promises, as the follow-up letters tell it.
-spec fn is_consequence(role: Role, town: Town, before: Person, after: Person) -> Bool {
+pub spec fn is_consequence(role: Role, town: Town, before: Person, after: Person) -> Bool {
   (was, now) = (before.situation, after.situation)
   is_same_person = after.surname == before.surname
     and after.title == before.title
@@ -33,7 +33,7 @@ spec fn is_consequence(role: Role, town: Town, before: Person, after: Person) ->
     and now.pet == was.pet
 
   is_same_person and match role {
-    :bystander => after == before
+    :bystander => now == was and after.spirits == before.spirits
     :took_personally(:mended) => now.trouble != was.trouble and after.spirits > before.spirits
     :took_personally(:passed_on) => now.trouble != was.trouble and after.spirits == before.spirits
     :took_personally(:unchanged) => now == was and after.spirits == before.spirits

@@ -106,6 +106,7 @@ pub fn Column.response_of(self, house: House) -> Response? {
       and response.person == @town[house]
       and @roles[house] == :took_personally(response.outcome)
       and (if response.heir is some(heir) { @roles[heir] == :inherited(house) })
+      and (response.heir is none) == not @roles.has(:inherited(house))
   }
 
   :took_personally(outcome) = @roles[house] else return none

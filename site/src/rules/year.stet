@@ -1,8 +1,8 @@
 // A year of weekly columns. Everything in it follows from its seed and the drafts that were sent.
 import random { Rng }
-import ./aftermath { town_after }
+import ./aftermath { is_consequence, town_after }
 import ./column { Column, Draft, publish }
-import ./town { House, Town, generate, houses }
+import ./town { House, Person, Town, generate, houses, town_size }
 
 pub const weeks_in_year = 52
 const letters_a_week = 3
@@ -55,6 +55,18 @@ pub fn Year.print(edit self, draft: Draft) -> Bool {
       and @columns[old @columns.size].town == old @town
   }
 
+  // Next week's town is just what that column made of it.
+  claim if result {
+    every house in 0..town_size {
+      is_consequence(
+        @columns[old @columns.size].roles[house],
+        old @town,
+        (old @town)[house],
+        @town[house],
+      )
+    }
+  }
+
   if @is_over() or not @postbag.has(draft.writer) { return false }
 
   var rng = random.stream(@seed, @week())
@@ -72,6 +84,8 @@ pub fn Year.print(edit self, draft: Draft) -> Bool {
 
 // The next letters are from those who have been quiet longest, and are about different troubles.
 fn Year.fill_postbag(edit self, edit rng: Rng) {
+  claim @columns == old @columns and only_confided(old @town, @town)
+
   @postbag.clear()
   if @is_over() { return }
 
@@ -79,6 +93,8 @@ fn Year.fill_postbag(edit self, edit rng: Rng) {
   rng.shuffle(edit queue)
   queue.sort_by(house => @queued_in.get(house) else 0)
   for house in queue {
+    invariant only_confided(old @town, @town)
+
     trouble = @town[house].situation.trouble
     if @postbag.any(other => @town[other].situation.trouble == trouble) { continue }
 
@@ -86,6 +102,12 @@ fn Year.fill_postbag(edit self, edit rng: Rng) {
     @town[house].is_trouble_known = true
     @send_to_back_of_queue(house, @week())
     if @postbag.size == letters_a_week { break }
+  }
+}
+
+spec fn only_confided(before: Town, after: Town) -> Bool {
+  every house in 0..town_size {
+    after[house] == Person { ..before[house], is_trouble_known: after[house].is_trouble_known }
   }
 }
 
