@@ -52,3 +52,12 @@ test "a week that another tab has printed isn't printed again from an open quest
   expect tab.texts(css(".week, .circulation")) == ["Week 2 of 52", "528"]
   expect other.texts(css(".week, .circulation")) == ["Week 2 of 52", "528"]
 }
+
+test "the maxims are about this writer's trouble and its temper" {
+  tab = open_tab("/")
+  tab.click("Answer Miss Thring")
+  expect tab.texts(css(".maxim i")) == [
+    "A borrower must feel the cost, or the loss.",
+    "The timid need a warm cup or a kindly collar.",
+  ]
+}

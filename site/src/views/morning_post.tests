@@ -1,5 +1,7 @@
 import test_tabs { css, open_tab }
+import ../rules/town { House }
 import ./playing { bill, flattery, marked, pencil, print }
+import ./scenery { doorstep }
 
 with test_tabs
 
@@ -19,6 +21,9 @@ test "the post is from just those whom the details fit, and each quotes the prin
   expect tab.texts(css(".follow-up .stamp")) == ["mended", "made worse", "made worse", "no better"]
   expect tab.texts(css(".follow-up header small"))[..2]
     == ["Really wrote it, and had a proud lodger", "Did not write it, and had a timid admirer"]
+  expect tab.texts(css(".printed-letter")) == [
+    "I shall be brief, as I am upset. I live in Church Walk. I am fond of animals, and keep a cat. What does one do?",
+  ]
   expect tab.texts(css(".printed-reply, blockquote")) == List.filled(5, reply)
   expect tab.texts(css(".sales dt")) == [
     "Details kept × 2",
@@ -42,6 +47,15 @@ test "a trouble that a letter says was passed on is really at that house" {
   heir = tab.texts(css(".person-card strong"))[0]
   expect tab.texts(css(".report"))[0].ends_with("is now not paying rent to {heir}.")
   expect tab.texts(css(".person-card p"))[1] == "Trouble: a proud lodger. Spirits: low."
+
+  // The trail runs from the pin over the first house to the pin over the heir's.
+  (x, y) = doorstep(House(marked(tab, "heir")[0]))
+  trail = tab.attribute(css(".trail"), "d") else panic("there's no trail")
+  expect trail.starts_with("M34 79Q") and trail.ends_with(" {x} {y - 67}")
+
+  tab.click("Scrapbook")
+  expect tab.texts(css(".author p"))
+    == ["Really from Mrs Pargeter (re: lodger, gone to {heir}): passed on"]
 }
 
 test "an exposed writer is the only one to write" {

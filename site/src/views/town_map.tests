@@ -29,3 +29,13 @@ test "the map is one stop for Tab, and the arrow keys walk round it" {
   expect tab.texts(css(".person-card strong")) == ["Miss Gosling"]
   expect tab.count(css(`.plot[tabindex="0"]`)) == 1
 }
+
+test "a house is drawn with its owner's trade and pet, in its own street" {
+  tab = open_tab("/")
+  expect tab.count(css(`[aria-label="Mr Chudley"] :is(.frontage.grocer, .animal.hens)`)) == 2
+  expect tab.count(css(`[aria-label="Dr Varley"] :is(.frontage.doctor, .animal.parrot)`)) == 2
+
+  // Dr Varley has the last house on Goose Green, whose name is written just below the doorsteps.
+  expect tab.attribute(css(`[aria-label="Dr Varley"]`), "transform") == "translate(600 436)"
+  expect tab.attribute(css(".street-name", text: "Goose Green"), "y") == "451"
+}

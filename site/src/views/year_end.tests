@@ -68,3 +68,13 @@ test "a new year clears the scrapbook only once that's confirmed, and brings new
   tab.reload()
   expect tab.texts(css(".waiting strong")) == writers
 }
+
+test "the Editor's opinion rises with the circulation" {
+  expect [249, 250, 600, 1599, 1600].map(copies => Text(standing(copies).0)) == [
+    "A Public Nuisance",
+    "A Well-Meaning Meddler",
+    "A Sound Woman",
+    "A Pillar of the Community",
+    "A National Treasure",
+  ]
+}
