@@ -21,7 +21,7 @@ test "the outlook and the map follow the pencil" {
   pencil(tab, ["Cut the pet"])
   expect tab.texts(css(".outlook p"))
     == ["Mrs Pargeter is safe. But 1 other reader will follow your advice, and 6 more might."]
-  expect tab.texts(css(".outlook li")) == ["Mr Chudley, a proud lodger"]
+  expect tab.texts(css(".outlook li")) == ["Mr Chudley, who has a proud lodger"]
   expect marked(tab, "sure") == [5]
   expect marked(tab, "possible") == [1, 2, 3, 4, 7, 9]
 }

@@ -1,6 +1,6 @@
 // What Aunt Prudence can foresee of the letter as it stands.
 import ../rules/forecast { Forecast }
-import ../rules/town { Town }
+import ../rules/town { Person, Town }
 import ../words/about
 import ./portrait { Portrait }
 
@@ -15,16 +15,18 @@ pub view Outlook(town: Town, writer: Str, forecast: Forecast) {
           person = town[house]
           <li>
             <Portrait person={person} mood={0}/>
-            <span>
-              <b>{person.name()}</b>
-              ", {if person.is_trouble_known { about.trouble_and_temper(person.situation) } else { "trouble unknown" }}"
-            </span>
+            <span><b>{person.name()}</b>", {plight(person)}"</span>
           </li>
         }
         if forecast.sure.size > most_named { <li>"and {forecast.sure.size - most_named} more"</li> }
       </ul>
     }
   </div>
+}
+
+fn plight(person: Person) -> Text {
+  if not person.is_trouble_known { return "trouble unknown" }
+  "who has {about.trouble_and_temper(person.situation)}"
 }
 
 fn verdict(forecast: Forecast, writer: Str) -> Text {
