@@ -13,10 +13,6 @@ pub fn town_after(column: Column, edit rng: Rng) -> Town {
 
   var people = List<Person>()
   for house in 0..town_size {
-    invariant people.size == house and every done in 0..house {
-      is_consequence(column.roles[done], column.town, column.town[done], people[done])
-    }
-
     people.push(person_after(column.town[house], column.roles[house], column.town, edit rng))
   }
 

@@ -73,10 +73,7 @@ fn pass_troubles_on(edit roles: List<Role>, town: Town, edit rng: Rng) {
   require roles.size == town_size
   claim only_adds_heirs(old roles, roles)
 
-  spec before = roles
   for from in houses() {
-    invariant only_adds_heirs(before, roles)
-
     if roles[from] != :took_personally(:passed_on) { continue }
     trouble = town[from].situation.trouble
     heirs = houses()

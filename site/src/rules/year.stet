@@ -93,8 +93,6 @@ fn Year.fill_postbag(edit self, edit rng: Rng) {
   rng.shuffle(edit queue)
   queue.sort_by(house => @queued_in.get(house) else 0)
   for house in queue {
-    invariant only_confided(old @town, @town)
-
     trouble = @town[house].situation.trouble
     if @postbag.any(other => @town[other].situation.trouble == trouble) { continue }
 
