@@ -1,10 +1,11 @@
-// A small, fixed town for tests whose answers are worked out by hand.
+// A small, fixed town for tests whose answers are worked out by hand, and whole years of play.
 import random
-import ./advice { Reply }
+import ./advice { Counsel, Manner, Reply }
 import ./column { Column, Draft, publish }
-import ./details { Edits }
+import ./details { Edits, Topic, Treatment }
 import ./facts { Situation }
-import ./town { Person, Town }
+import ./town { Person, Town, pick }
+import ./year { Year }
 
 pub const all_cut = Edits { street: :cut, trade: :cut, pet: :cut, trouble: :cut, temper: :cut }
 
@@ -59,3 +60,17 @@ pub fn sample_column(edits: Edits, own_words: Str = "") -> Column {
 }
 
 pub const only_baker = Edits { ..all_cut, trade: :kept }
+
+// A year in which every choice is made at random.
+pub fn a_year_of_play(seed: Int) -> Year {
+  var rng = random.new(seed), year = Year(seed)
+  while not year.is_over() {
+    var edits = Edits {}
+    for topic in Topic.all { edits.set(topic, pick(edit rng, Treatment.all)) }
+    reply = Reply { counsel: pick(edit rng, Counsel.all), manner: pick(edit rng, Manner.all) }
+    writer = pick(edit rng, year.postbag.sorted())
+    if not year.print(Draft { writer, edits, reply }) { panic("a waiting letter was refused") }
+  }
+
+  year
+}

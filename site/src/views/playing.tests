@@ -1,5 +1,13 @@
 // Steps that the page tests share.
-import test_tabs { BrowserTab, css }
+import test_tabs { BrowserTab, css, open_tab }
+
+// Opens the page in a browser that holds this save.
+pub fn open_saved(save: [u8]) -> BrowserTab {
+  tab = open_tab("/")
+  tab.store(:local, "aunt-prudence", save.utf8_lossy())
+  tab.reload()
+  tab
+}
 
 pub fn pencil(tab: BrowserTab, marks: [Str]) {
   for mark in marks { tab.click(mark) }

@@ -1,5 +1,9 @@
 import test_tabs { BrowserTab, css, open_tab }
-import ./playing { bill, pencil, print }
+import ../rules/advice { Outcome }
+import ../rules/column { Column, Role }
+import ../rules/saved_years { office_boy, one_exposure, reopened }
+import ../rules/town { House, houses }
+import ./playing { bill, open_saved, pencil, print }
 
 with test_tabs
 
@@ -64,4 +68,57 @@ test "a look at the scrapbook doesn't disturb the desk" {
   tab.click("Scrapbook")
   tab.click("Desk")
   expect tab.is_checked(bill)
+}
+
+// This goes straight from the roles to the notes, without any Response.
+fn plain_notes(column: Column) -> List<Text> {
+  writer = column.draft.writer
+  others = houses().filter(house => house != writer and column.roles[house] is :took_personally(_))
+  var notes = List<Text>()
+  notes.push(
+    if others.is_empty() {
+      "It fitted nobody else, so nobody acted."
+    } else {
+      "Also acted on, in error, by {others.size}:"
+    }
+  )
+
+  for (outcome, word) in verdicts {
+    role = Role.took_personally(outcome)
+    if column.roles[writer] == role {
+      notes.insert(0, "Really from {plain_name(column, writer)}: {word}")
+    }
+
+    names =
+      others.filter(house => column.roles[house] == role).map(house => plain_name(column, house))
+    if not names.is_empty() { notes.push("{word} — {names.join(", ")}") }
+  }
+
+  notes
+}
+
+const verdicts: List<(Outcome, Text)> = [
+  (:mended, "mended"),
+  (:passed_on, "passed on"),
+  (:unchanged, "no better"),
+  (:worsened, "made worse"),
+  (:exposed, "exposed"),
+]
+
+fn plain_name(column: Column, house: House) -> Text {
+  person = column.town[house]
+  heir =
+    column.roles.find(:inherited(house)).map(at => ", gone to {column.town[at].name()}") else ""
+  "{person.name()} (re: {person.situation.trouble.label}{heir})"
+}
+
+// The page replays the save as JavaScript, and the test does so as native code.
+test "a year saved by the first version opens with all 52 columns, and every note is true" {
+  set_time_limit(2m)
+  save = each(one_exposure, office_boy)
+  tab = open_saved(save)
+  tab.click("Scrapbook")
+  expect tab.count(css(".scrap")) == 52
+  expect tab.texts(css(".author p, .also, .scrap li"))
+    == reopened(save).columns.flat_map(plain_notes)
 }
