@@ -1,4 +1,5 @@
 import test_tabs { css, open_tab }
+import ../rules/year { Year }
 
 with test_tabs
 
@@ -38,4 +39,12 @@ test "a house is drawn with its owner's trade and pet, in its own street" {
   // Dr Varley has the last house on Goose Green, whose name is written just below the doorsteps.
   expect tab.attribute(css(`[aria-label="Dr Varley"]`), "transform") == "translate(600 436)"
   expect tab.attribute(css(".street-name", text: "Goose Green"), "y") == "451"
+}
+
+test "whoever lives “north of the river” is drawn above it, and everyone else below" {
+  tab = open_tab("/")
+  river = tab.attribute(css(".river-name"), "y")?.to_int() else panic("there's no river")
+  for house, person in Year(90).town {
+    expect (doorstep(House(house)).1 < river) == (person.situation.street.bank == :north)
+  }
 }

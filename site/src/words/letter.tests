@@ -1,6 +1,8 @@
 import ../rules/details { Edits, printed_details }
 import ../rules/facts { Situation }
-import ../rules/samples { all_cut, sample_town }
+import ../rules/samples { a_year_of_play, all_cut, sample_town }
+import ../rules/town { houses }
+import ./phrases { is_true_of, mentions }
 
 fn printed(edits: Edits) -> Text {
   plain = Letter {
@@ -33,4 +35,35 @@ test "the printed words around the details don't depend on the writer's situatio
   (theirs, anothers) =
     (letter_from(writer, 3), letter_from(Person { ..writer, situation: other }, 3))
   expect theirs.body([]) == anothers.body([]) and theirs.pen_name == anothers.pen_name
+}
+
+test "those who act on a column are just those of whom its printed words are true" (seed: Int) {
+  for column in a_year_of_play(seed).columns {
+    letter = letter_from(column.writer(), column.week)
+    body = letter.body(column.details)
+    middle = body.strip_prefix(letter.opening)?.strip_suffix(letter.question) else panic("{body}")
+    sentences = middle.split('.').list().filter(sentence => not sentence.is_blank())
+    described = houses().filter(
+      house => sentences.all(sentence => is_true_of(sentence, column.town[house].situation))
+    )
+    expect column.responses().map(response => response.house).sorted() == described
+    expect column.is_writer_exposed() == (described == [column.draft.writer])
+  }
+}
+
+table grievances(trouble: Trouble) -> [Str; 5] {
+  :lodger   => ["eels", "settle up", "the staff", "lodger", "postal order"]
+  :sister   => ["larder", "Easter", "armchair", "I am resting", "spelling"]
+  :ladder   => ["sweet peas", "painted it", "lend it", "can see it", "gutter"]
+  :trombone => ["four bars", "milk", "five in the morning", "tuba", "cow"]
+  :admirer  => ["cantos", "rhymed", "gazelle", "pigeon", "to music"]
+  :marrow   => ["greenhouse", "slugs", "the glass", "sleeping beside", "Gerald"]
+}
+
+test "a letter's private postscript is about its writer's own trouble" {
+  for trouble in Trouble.all {
+    for postscript in postscripts(trouble) {
+      expect Trouble.all.filter(other => mentions(postscript, grievances(other))) == [trouble]
+    }
+  }
 }
