@@ -1,10 +1,16 @@
 import random
-import ../rules/advice { Counsel, Reply }
+import ../rules/advice { Counsel, Outcome, Reply }
 import ../rules/column { Draft, publish }
 import ../rules/details { Edits }
-import ../rules/facts { Trouble }
-import ../rules/samples { all_cut, only_baker, sample_column, sample_town }
+import ../rules/facts { Pet, Situation, Trouble }
+import ../rules/samples { a_year_of_play, all_cut, only_baker, sample_column, sample_town }
 import ../rules/town { generate }
+import ./phrases { is_true_of, mentions, troubles_in }
+import ./remarks {
+  Reception, closing_cues, manners_in, pet_cues, receptions_in, remark_cues, remarks_in,
+  who_asks_why,
+}
+import ./stories { counsels_in, stories_ending }
 
 fn letters(column: Column) -> List<FollowUp> {
   column.responses().map(response => follow_up(column, response))
@@ -58,4 +64,96 @@ test "two readers in the same plight tell it differently" {
   draft = Draft { writer: 0, edits: Edits {}, reply: Reply { counsel: :bill, manner: :flattery } }
   [first, second] = letters(publish(1, people, draft, edit rng)) else panic("two should reply")
   expect first.report != second.report and first.postscript != second.postscript
+}
+
+// Reads a follow-up, and expects each thing that it says to be what happened.
+fn expect_true_account(column: Column, response: Response) {
+  letter = follow_up(column, response)
+  (reply, situation, outcome) = (column.draft.reply, response.person.situation, response.outcome)
+  expect (counsels_in(letter.quotation), manners_in(letter.quotation))
+    == ([reply.counsel], [reply.manner])
+  expect letter.opening.contains("exactly one of me") == (outcome == :exposed)
+  expect letter.opening.contains("printing my letter")
+    == (response.house == column.draft.writer and outcome != :exposed)
+  expect Outcome.all.filter(other => mentions(letter.closing, closing_cues(other))) == [outcome]
+  expect Pet.all.filter(pet => mentions(letter.postscript, pet_cues(pet))) == [situation.pet]
+  if outcome == :exposed {
+    expect letter.report.starts_with(
+      "I never had the chance, as {who_asks_why(situation.trouble)} "
+    )
+    expect remarks_in(letter.report) == [(situation.trouble, outcome)]
+    return
+  }
+
+  (deed, some(rest)) = letter.report.cut_text(" When {who_asks_why(situation.trouble)} asked why, ")
+    else panic("nobody asked why: {letter.report}")
+  (explained, some(ending)) = rest.cut_text(". ") else panic("it has no ending: {letter.report}")
+  expect (troubles_in(deed), counsels_in(deed)) == ([situation.trouble], [reply.counsel])
+
+  reception = if outcome is :mended | :unchanged { Reception.well } else { :badly }
+  expect manners_in(explained) == [reply.manner]
+  expect receptions_in(explained) == [(reply.manner, situation.temper, reception)]
+
+  if outcome is :mended | :worsened {
+    expect stories_ending(ending) == [(situation.trouble, reply.counsel, outcome)]
+  } else {
+    expect remarks_in(ending) == [(situation.trouble, outcome)]
+  }
+
+  if outcome == :passed_on {
+    heir = column.roles.find(:inherited(response.house)).map(house => column.town[house].name())
+    expect ending.ends_with(
+      "{remark_cues(situation.trouble, outcome)[0]} {heir else "somebody in the next town"}."
+    )
+  }
+}
+
+// The week picks among the ways of saying a thing, and no list of them is longer than eleven.
+test "every story that can be told is of what happened" {
+  trouble = each(Trouble.all)
+  for temper in Temper.all {
+    for counsel in Counsel.all {
+      for manner in Manner.all {
+        for week in 1..=11 {
+          var people = sample_town()
+          people[0].situation = Situation {
+            ..people[0].situation,
+            trouble,
+            temper,
+            pet: Pet.all[Int(manner)],
+          }
+
+          // The writer is exposed, or has an heir to hand, or has nobody to pass a trouble to.
+          for edits in [Edits {}, only_baker, all_cut] {
+            var rng = random.new(week)
+            column = publish(
+              week,
+              people,
+              Draft { writer: 0, edits, reply: Reply { counsel, manner } },
+              edit rng,
+            )
+            expect_true_account(column, column.writers_response())
+          }
+        }
+      }
+    }
+  }
+}
+
+test "every follow-up in a year of play is of what happened" (seed: Int) {
+  for column in a_year_of_play(seed).columns {
+    for response in column.responses() { expect_true_account(column, response) }
+  }
+}
+
+test "a reader's evidence is each printed detail, and is true of them" (seed: Int, draft: Draft) {
+  var rng = random.new(seed)
+  people = generate(edit rng)
+  column = publish(1, people, draft, edit rng)
+  for response in column.responses() {
+    is_exposed = response.outcome == :exposed
+    if column.details.is_empty() or (response.house == draft.writer and not is_exposed) { continue }
+    expect opening(column, response).contains(" {in_a_list(column.details.map(clause))}. ")
+    expect column.details.all(detail => is_true_of(clause(detail), response.person.situation))
+  }
 }

@@ -44,6 +44,10 @@ table ways_to_say_temper(temper: Temper) -> [Str; 2] {
 
 pub fn mentions(text: Str, cues: [Str]) -> Bool { cues.any(cue => text.contains(cue)) }
 
+pub fn troubles_in(text: Str) -> List<Trouble> {
+  Trouble.all.filter(trouble => text.contains(ways_to_say_trouble(trouble)[0]))
+}
+
 // Whether this reader could say the sentence of themselves. How it begins tells what it's about.
 pub fn is_true_of(sentence: Str, reader: Situation) -> Bool {
   if mentions(sentence, ["I live", "my home"]) {
@@ -61,7 +65,7 @@ pub fn is_true_of(sentence: Str, reader: Situation) -> Bool {
   }
 }
 
-pub fn every_situation() -> List<Situation> {
+fn every_situation() -> List<Situation> {
   var all = List<Situation>()
   for street in Street.all {
     for trade in Trade.all {
