@@ -22,6 +22,7 @@ pub type Column {
   pub readonly roles: List<Role>,
 }
   claim @roles.size == town_size
+  claim @details == printed_details(@town[@draft.writer].situation, @draft.edits)
   claim all_fit(@details, @town[@draft.writer].situation)
   // A reader takes a column personally when every printed detail fits them, and only then.
   claim every house in 0..town_size {
@@ -31,7 +32,11 @@ pub type Column {
   claim (@roles[@draft.writer] == :took_personally(:exposed)) == every house in 0..town_size {
     house == @draft.writer or not all_fit(@details, @town[house].situation)
   }
-  // Nobody else is ever exposed, and the advice works on each reader's own trouble.
+  // Nobody else is ever exposed.
+  claim every house in 0..town_size {
+    house == @draft.writer or @roles[house] != :took_personally(:exposed)
+  }
+  // The advice works on each reader's own trouble.
   claim every house in 0..town_size {
     if @roles[house] is :took_personally(outcome) {
       outcome == outcome_of(@draft.reply.counsel, @draft.reply.manner, @town[house].situation)
@@ -42,10 +47,41 @@ pub type Column {
   claim every role in @roles {
     if role is :inherited(from) { @roles[from] == :took_personally(:passed_on) }
   }
+  claim has_one_heir_at_most(@roles)
+  claim is_new_to_each_heir(@roles, @town)
+  claim every from in 0..town_size { stays_in_town_if_it_can(@roles, @town, House(from)) }
+
+spec fn has_one_heir_at_most(roles: [Role]) -> Bool {
+  every later in 0..roles.size {
+    every earlier in 0..later {
+      if roles[later] is :inherited(_) { roles[earlier] != roles[later] }
+    }
+  }
+}
+
+// Nobody is landed with the kind of trouble that they had already.
+spec fn is_new_to_each_heir(roles: [Role], town: Town) -> Bool {
+  roles.size == town_size and every house in 0..town_size {
+    if roles[house] is :inherited(from) {
+      town[house].situation.trouble != town[from].situation.trouble
+    }
+  }
+}
+
+// A trouble that's passed on leaves town only if every bystander who's left has one like it.
+spec fn stays_in_town_if_it_can(roles: [Role], town: Town, from: House) -> Bool {
+  roles.size == town_size
+    and if roles[from] == :took_personally(:passed_on) and not roles.has(:inherited(from)) {
+      every house in 0..town_size {
+        if roles[house] == :bystander {
+          town[house].situation.trouble == town[from].situation.trouble
+        }
+      }
+    }
+}
 
 pub fn publish(week: Int, town: Town, draft: Draft, edit rng: Rng) -> Column {
   claim result.week == week and result.town == town and result.draft == draft
-  claim result.details == printed_details(town[draft.writer].situation, draft.edits)
 
   details = printed_details(town[draft.writer].situation, draft.edits)
   var roles = houses().map(house => first_role(town, draft, details, house))
@@ -71,9 +107,20 @@ fn fits_nobody_else(town: Town, details: [Detail], writer: House) -> Bool {
 // person left, it leaves town.
 fn pass_troubles_on(edit roles: List<Role>, town: Town, edit rng: Rng) {
   require roles.size == town_size
+  proved require every role in roles { role is not :inherited(_) }
   claim only_adds_heirs(old roles, roles)
+  claim has_one_heir_at_most(roles) and is_new_to_each_heir(roles, town)
+  claim every from in 0..town_size { stays_in_town_if_it_can(roles, town, House(from)) }
 
-  for from in houses() {
+  for done, from in houses() {
+    invariant only_adds_heirs(old roles, roles)
+    invariant every role in roles {
+      if role is :inherited(giver) { giver < done }
+    }
+
+    invariant has_one_heir_at_most(roles) and is_new_to_each_heir(roles, town)
+    invariant every giver in 0..done { stays_in_town_if_it_can(roles, town, House(giver)) }
+
     if roles[from] != :took_personally(:passed_on) { continue }
     trouble = town[from].situation.trouble
     heirs = houses()
@@ -112,6 +159,8 @@ pub fn Column.response_of(self, house: House) -> Response? {
 }
 
 pub fn Column.writers_response(self) -> Response {
+  claim @response_of(@draft.writer) == result
+
   @response_of(@draft.writer) else panic("a letter always fits its writer")
 }
 
@@ -125,11 +174,23 @@ pub fn Column.mistaken_readers(self) -> List<Response> {
   // Nobody is exposed while there's someone to hide behind, or hidden while there isn't.
   claim result.is_empty() == @is_writer_exposed()
 
+  // Each is listed once, with what really became of them.
+  claim every later in 0..result.size {
+    every earlier in 0..later { result[earlier].house != result[later].house }
+  }
+
+  claim every response in result { @response_of(response.house) == response }
+
   houses().filter(house => house != @draft.writer).filter_map(house => @response_of(house))
 }
 
 // The writer comes first.
-pub fn Column.responses(self) -> List<Response> { [@writers_response()] + @mistaken_readers() }
+pub fn Column.responses(self) -> List<Response> {
+  claim result.size >= 1 and @response_of(@draft.writer) == result[0]
+  claim result[1..] == @mistaken_readers()
+
+  [@writers_response()] + @mistaken_readers()
+}
 
 pub fn Column.is_writer_exposed(self) -> Bool {
   @roles[@draft.writer] == :took_personally(:exposed)

@@ -1,5 +1,5 @@
 import random
-import ./samples { all_cut, only_baker, sample_column }
+import ./samples { all_cut, only_baker, sample_column, sample_town }
 import ./town { generate }
 
 fn outcomes(column: Column) -> List<(Int, Outcome)> {
@@ -31,6 +31,17 @@ test "with everything cut, the whole town acts, and there's nobody to pass a tro
   column = sample_column(all_cut)
   expect column.mistaken_readers().size == 39
   expect column.responses().all(response => response.heir is none)
+}
+
+test "two lodgers are passed on, and the one bystander who has none gets just the first" {
+  var people = sample_town()
+  for house in 4..39 { people[house].situation.trouble = :lodger }
+  people[0].situation.temper = :timid
+  var rng = random.new(1)
+  draft = Draft { writer: 0, edits: only_baker, reply: Reply { counsel: :bill, manner: :writing } }
+  column = publish(1, people, draft, edit rng)
+  expect outcomes(column)[..2] == [(0, :passed_on), (1, :passed_on)]
+  expect column.response_of(0)?.heir == 39 and column.response_of(1)?.heir is none
 }
 
 // This goes straight from the pencil's marks to a reader's facts, without any Detail.
