@@ -34,6 +34,12 @@ claim every situation: Situation {
 pub data Reply { counsel: Counsel, manner: Manner, own_words: Text = "" }
 
 pub fn Reply.text(self) -> Text {
+  claim result
+    == @counsel.sentence
+      + " "
+      + @manner.sentence
+      + (if @own_words == "" { "" } else { " " + @own_words })
+
   advice = "{@counsel.sentence} {@manner.sentence}"
   if @own_words.is_empty() { advice } else { "{advice} {@own_words}" }
 }
@@ -42,6 +48,11 @@ pub fn Reply.text(self) -> Text {
 pub type Outcome = mended | passed_on | unchanged | worsened | exposed
 
 pub fn outcome_of(counsel: Counsel, manner: Manner, situation: Situation) -> Outcome {
+  // The counsel decides whether the trouble goes, and the manner whether anyone suffers for it.
+  claim (result is :mended | :passed_on) == counsel.suits.has(situation.trouble)
+  claim (result is :mended | :unchanged) == manner.suits.has(situation.temper)
+  claim result != :exposed
+
   outcome_by_fit(counsel.suits.has(situation.trouble), manner.suits.has(situation.temper))
 }
 

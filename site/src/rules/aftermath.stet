@@ -11,6 +11,10 @@ pub fn town_after(column: Column, edit rng: Rng) -> Town {
     is_consequence(column.roles[house], column.town, column.town[house], result[house])
   }
 
+  claim every house in 0..town_size {
+    result[house].is_trouble_known == is_told(column.roles[house], column.town[house])
+  }
+
   var people = List<Person>()
   for house in 0..town_size {
     people.push(person_after(column.town[house], column.roles[house], column.town, edit rng))
@@ -24,6 +28,7 @@ pub spec fn is_consequence(role: Role, town: Town, before: Person, after: Person
   (was, now) = (before.situation, after.situation)
   is_same_person = after.surname == before.surname
     and after.title == before.title
+    and after.looks == before.looks
     and now.street == was.street
     and now.trade == was.trade
     and now.pet == was.pet
@@ -40,8 +45,19 @@ pub spec fn is_consequence(role: Role, town: Town, before: Person, after: Person
   }
 }
 
+// Whether Aunt Prudence knows someone's trouble once she has read the follow-ups. A trouble that
+// has just been found is a secret, and so is a bystander's if it was one before.
+pub spec fn is_told(role: Role, before: Person) -> Bool {
+  match role {
+    :bystander => before.is_trouble_known
+    :took_personally(:mended | :passed_on) => false
+    :took_personally(_) | :inherited(_) => true
+  }
+}
+
 fn person_after(before: Person, role: Role, town: Town, edit rng: Rng) -> Person {
   claim is_consequence(role, town, before, result)
+  claim result.is_trouble_known == is_told(role, before)
 
   var person = before
   match role {

@@ -62,6 +62,8 @@ pub fn Detail.topic(self) -> Topic {
 }
 
 pub fn exact_detail(situation: Situation, topic: Topic) -> Detail {
+  claim result.topic() == topic
+
   match topic {
     :street => :street(situation.street)
     :trade => :trade(situation.trade)
@@ -72,6 +74,8 @@ pub fn exact_detail(situation: Situation, topic: Topic) -> Detail {
 }
 
 pub fn blurred_detail(situation: Situation, topic: Topic) -> Detail {
+  claim result.topic() == topic
+
   match topic {
     :street => :bank(situation.street.bank)
     :trade => :calling(situation.trade.calling)
@@ -124,4 +128,24 @@ pub fn printed_details(writer: Situation, edits: Edits) -> List<Detail> {
   }
 
   Topic.all.filter_map(topic => detail_left(writer, edits, topic))
+}
+
+// The other claims about who a column fits all lean on `all_fit`. This one says what that comes to,
+// straight from the pencil's marks and two people's facts.
+pub proof fn fits_those_alike(writer: Situation, edits: Edits, reader: Situation) {
+  spec (a, b) = (writer, reader)
+  claim all_fit(printed_details(writer, edits), reader)
+    == (is_alike(edits.street, a.street == b.street, a.street.bank == b.street.bank)
+      and is_alike(edits.trade, a.trade == b.trade, a.trade.calling == b.trade.calling)
+      and is_alike(edits.pet, a.pet == b.pet, a.pet.coat == b.pet.coat)
+      and is_alike(edits.trouble, a.trouble == b.trouble, a.trouble.circle == b.trouble.circle)
+      and is_alike(edits.temper, a.temper == b.temper, a.temper.skin == b.temper.skin))
+}
+
+spec fn is_alike(treatment: Treatment, is_same_fact: Bool, is_same_group: Bool) -> Bool {
+  match treatment {
+    :kept => is_same_fact
+    :blurred => is_same_group
+    :cut => true
+  }
 }

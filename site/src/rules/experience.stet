@@ -9,6 +9,10 @@ pub data Experience {
 }
 
 pub fn experience_of(columns: [Column]) -> Experience {
+  // Nothing is said to have worked unless it would work again.
+  claim every pair in result.counsels { pair.0.suits.has(pair.1) }
+  claim every pair in result.manners { pair.0.suits.has(pair.1) }
+
   var seen = Experience {}
   for column in columns {
     for response in column.responses() {

@@ -10,7 +10,11 @@ pub data Forecast { sure: List<House>, possible: List<House> }
 
 pub type Cover = safe | risky | blown
 
-fn is_private(detail: Detail) -> Bool { detail.topic() is :trouble | :temper }
+fn is_private(detail: Detail) -> Bool {
+  claim result == (detail is :trouble(_) | :circle(_) | :temper(_) | :skin(_))
+
+  detail.topic() is :trouble | :temper
+}
 
 pub fn chance_of(person: Person, details: [Detail]) -> Chance {
   claim if result == :sure { all_fit(details, person.situation) }
@@ -44,11 +48,41 @@ pub fn forecast(town: Town, writer: House, details: [Detail]) -> Forecast {
     }
   }
 
+  // It doubts only those who haven't confided, and whom the public details fit.
+  claim every house in result.possible {
+    house != writer
+      and not town[house].is_trouble_known
+      and details.any(is_private)
+      and every detail in details { is_private(detail) or detail.fits(town[house].situation) }
+  }
+
   others = houses().filter(house => house != writer)
   Forecast {
     sure: others.filter(house => chance_of(town[house], details) == :sure),
     possible: others.filter(house => chance_of(town[house], details) == :possible),
   }
+}
+
+// The whole forecast is the same in two towns that differ only in troubles that weren't confided.
+pub proof fn keeps_every_secret(town: Town, other: Town, writer: House, details: [Detail]) {
+  require every house in 0..town_size { looks_the_same(town[house], other[house]) }
+  claim forecast(town, writer, details) == forecast(other, writer, details)
+
+  prove every house in 0..town_size {
+    chance_of(town[house], details) == chance_of(other[house], details)
+  } by {
+    spec theirs = other[house].situation
+    if not town[house].is_trouble_known {
+      keeps_secrets(town[house], theirs.trouble, theirs.temper, details)
+    }
+  }
+}
+
+spec fn looks_the_same(a: Person, b: Person) -> Bool {
+  (trouble, temper) = (b.situation.trouble, b.situation.temper)
+  a == b
+    or (not a.is_trouble_known
+      and b == Person { ..a, situation: Situation { ..a.situation, trouble, temper } })
 }
 
 pub fn Forecast.cover(self) -> Cover {
@@ -60,4 +94,5 @@ pub proof fn never_misleads(column: Column) {
   spec cover = forecast(column.town, column.draft.writer, column.details).cover()
   claim if cover == :safe { not column.is_writer_exposed() }
   claim if cover == :blown { column.is_writer_exposed() }
+  claim if every person in column.town { person.is_trouble_known } { cover != :risky }
 }
