@@ -101,6 +101,16 @@ fn Year.fill_postbag(edit self, edit rng: Rng) {
     @send_to_back_of_queue(house, @week())
     if @postbag.size == letters_a_week { break }
   }
+
+  // Advice can leave the town with too few kinds of trouble. Those who then make up the number keep
+  // their place in the queue, so that years which were saved without them replay as they did.
+  for house in queue {
+    if @postbag.size == letters_a_week { break }
+    if @postbag.has(house) { continue }
+
+    @postbag.push(house)
+    @town[house].is_trouble_known = true
+  }
 }
 
 spec fn only_confided(before: Town, after: Town) -> Bool {
