@@ -1,6 +1,6 @@
 // A year of weekly columns. Everything in it follows from its seed and the drafts that were sent.
 import random { Rng }
-import ./aftermath { is_consequence, town_after }
+import ./aftermath { is_consequence, is_told, town_after }
 import ./column { Column, Draft, publish }
 import ./town { House, Person, Town, generate, houses, town_size }
 
@@ -15,17 +15,32 @@ pub type Year {
   pub readonly town: Town,
   pub readonly columns: List<Column> = [],
   // The people whose letters are waiting this week.
-  pub readonly postbag: List<House> = [],
+  pub readonly postbag: List<House>,
   // For each person who has been heard from, the week in which they went back in the queue.
-  queued_in: Map<House, Int> = Map(),
+  queued_in: Map<House, Int>,
 }
   claim @columns.size <= weeks_in_year
+  claim every i, column in @columns { column.week == i + 1 }
+  // The town changes only as the columns change it, from the first week to the present one.
+  claim every i in 1..@columns.size { is_town_after(@columns[i - 1], @columns[i].town) }
+  claim if @columns.last() is some(column) { is_town_after(column, @town) }
+  // Three different people have written, and so confided their troubles, until the year is over.
+  claim @postbag.size == if @columns.size == weeks_in_year { 0 } else { 3 }
+  claim are_different(@postbag) and every house in @postbag { @town[house].is_trouble_known }
+
+spec fn is_town_after(column: Column, town: Town) -> Bool {
+  every house in 0..town_size {
+    is_consequence(column.roles[house], column.town, column.town[house], town[house])
+  }
+}
 
 pub fn Year.new(seed: Int) -> Year {
+  claim result.seed == seed and result.columns.is_empty()
+
   var rng = random.stream(seed, 0)
-  var year = Year { seed, town: generate(edit rng) }
-  year.fill_postbag(edit rng)
-  year
+  var town: Town = generate(edit rng), queued_in = Map<House, Int>()
+  postbag = next_postbag(edit town, edit queued_in, 1, edit rng)
+  Year { seed, town, postbag, queued_in }
 }
 
 // Stops at a draft that can't be printed, which only a damaged save would have.
@@ -46,6 +61,7 @@ pub fn Year.is_over(self) -> Bool { @columns.size == weeks_in_year }
 pub fn Year.print(edit self, draft: Draft) -> Bool {
   claim result == (not (old self).is_over() and (old @postbag).has(draft.writer))
   claim if not result { identical(self, old self) }
+  claim @seed == old @seed
 
   // The scrapbook gains this draft, as read by the town of that week, and loses nothing.
   claim if result {
@@ -67,6 +83,15 @@ pub fn Year.print(edit self, draft: Draft) -> Bool {
     }
   }
 
+  // A trouble comes to be known only through a follow-up or one of next week's letters.
+  claim if result {
+    every house in 0..town_size {
+      @town[house].is_trouble_known
+        == (@postbag.has(House(house))
+          or is_told(@columns[old @columns.size].roles[house], (old @town)[house]))
+    }
+  }
+
   if @is_over() or not @postbag.has(draft.writer) { return false }
 
   var rng = random.stream(@seed, @week())
@@ -74,51 +99,84 @@ pub fn Year.print(edit self, draft: Draft) -> Bool {
   @town = town_after(column, edit rng)
   for response in column.responses() {
     delay = if response.outcome == :exposed { weeks_of_sulking } else { 0 }
-    @send_to_back_of_queue(response.house, column.week + delay)
+    send_to_back_of_queue(edit @queued_in, response.house, column.week + delay)
   }
 
   @columns.push(column)
-  @fill_postbag(edit rng)
+  @postbag = if @columns.size == weeks_in_year {
+    []
+  } else {
+    next_postbag(edit @town, edit @queued_in, @columns.size + 1, edit rng)
+  }
+
   true
 }
 
 // The next letters are from those who have been quiet longest, and are about different troubles.
-fn Year.fill_postbag(edit self, edit rng: Rng) {
-  claim @columns == old @columns and only_confided(old @town, @town)
-
-  @postbag.clear()
-  if @is_over() { return }
+fn next_postbag(
+  edit town: Town,
+  edit queued_in: Map<House, Int>,
+  week: Int,
+  edit rng: Rng,
+) -> List<House> {
+  claim result.size == letters_a_week and are_different(result)
+  claim only_confided(old town, town, result)
 
   var queue = houses()
   rng.shuffle(edit queue)
-  queue.sort_by(house => @queued_in.get(house) else 0)
-  for house in queue {
-    trouble = @town[house].situation.trouble
-    if @postbag.any(other => @town[other].situation.trouble == trouble) { continue }
+  queue.sort_by(house => queued_in.get(house) else 0)
 
-    @postbag.push(house)
-    @town[house].is_trouble_known = true
-    @send_to_back_of_queue(house, @week())
-    if @postbag.size == letters_a_week { break }
+  prove houses()[0] == 0 and houses()[1] == 1 and houses()[2] == 2
+  prove queue.has(0) and queue.has(1) and queue.has(2)
+
+  var postbag = List<House>()
+  for house in queue {
+    invariant postbag.size <= letters_a_week and are_different(postbag)
+
+    if postbag.size == letters_a_week { break }
+    trouble = town[house].situation.trouble
+    if postbag.any(other => town[other].situation.trouble == trouble) { continue }
+
+    postbag.push(house)
+    send_to_back_of_queue(edit queued_in, house, week)
   }
 
   // Advice can leave the town with too few kinds of trouble. Those who then make up the number keep
   // their place in the queue, so that years which were saved without them replay as they did.
-  for house in queue {
-    if @postbag.size == letters_a_week { break }
-    if @postbag.has(house) { continue }
+  for at, house in queue {
+    invariant postbag.size <= letters_a_week and are_different(postbag)
+    invariant every i in 0..at { postbag.has(queue[i]) }
 
-    @postbag.push(house)
-    @town[house].is_trouble_known = true
+    if postbag.size == letters_a_week { break }
+    if not postbag.has(house) { postbag.push(house) }
+  }
+
+  prove postbag.size == letters_a_week or (postbag.has(0) and postbag.has(1) and postbag.has(2))
+  for at, house in postbag {
+    invariant only_confided(old town, town, postbag[..at])
+
+    town[house].is_trouble_known = true
+  }
+
+  postbag
+}
+
+spec fn are_different(writers: [House]) -> Bool {
+  every later in 0..writers.size {
+    every earlier in 0..later { writers[earlier] != writers[later] }
   }
 }
 
-spec fn only_confided(before: Town, after: Town) -> Bool {
+// The writers' troubles have become known, and nothing else has changed.
+spec fn only_confided(before: Town, after: Town, writers: [House]) -> Bool {
   every house in 0..town_size {
-    after[house] == Person { ..before[house], is_trouble_known: after[house].is_trouble_known }
+    after[house] == Person {
+      ..before[house],
+      is_trouble_known: before[house].is_trouble_known or writers.has(House(house)),
+    }
   }
 }
 
-fn Year.send_to_back_of_queue(edit self, house: House, week: Int) {
-  @queued_in[house] = max(week, @queued_in.get(house) else 0)
+fn send_to_back_of_queue(edit queued_in: Map<House, Int>, house: House, week: Int) {
+  queued_in[house] = max(week, queued_in.get(house) else 0)
 }
