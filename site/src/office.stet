@@ -15,7 +15,7 @@ pub table Place | label: Str {
 
 pub var place = Place.desk
 
-live saved = storage.slot("aunt-prudence", Game {})
+live saved = storage.slot("aunt-prudence", Game())
 
 // These stand between the save and the year, so that work at the desk doesn't replay the year.
 live seed = @saved.value.seed
@@ -64,7 +64,7 @@ pub fn take_holiday(back_in_week: Int) {
 }
 
 pub fn begin_new_year() {
-  @saved.set(Game { seed: Random.below(1_000_000_000) })
+  @saved.set(Game(seed: Random.below(1_000_000_000)))
   @place = :desk
   turn_page()
 }

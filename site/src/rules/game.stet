@@ -2,11 +2,11 @@
 import json { Json }
 import unicode
 import ./advice { Counsel, Manner, Reply }
-import ./column { Draft }
+import ./column { Column, Draft }
 import ./details { Edits }
 import ./office_boy { office_boys_draft }
 import ./town { House }
-import ./year { Year, replay }
+import ./year { Year, is_played_out, reopens_as_it_was, replay, weeks_in_year }
 
 // Everyone's first year is in the same town, which opens with a ladder, a lodger and a sister.
 const first_seed = 90
@@ -23,29 +23,80 @@ pub data Desk {
 
 // This is none until a letter, a counsel and a manner have all been chosen.
 pub fn Desk.draft(self) -> Draft? {
+  claim (result is none) == (@writer is none or @counsel is none or @manner is none)
+  claim if result is some(draft) {
+    draft.writer == @writer
+      and draft.edits == @edits
+      and draft.reply.counsel == @counsel
+      and draft.reply.manner == @manner
+      and not draft.is_by_office_boy
+  }
+
   reply = Reply { counsel: try @counsel, manner: try @manner, own_words: unicode.trim(@own_words) }
   Draft { writer: try @writer, edits: @edits, reply }
 }
 
-pub data Game { seed: Int = first_seed, drafts: List<Draft> = [], desk: Desk = Desk {} }
+// Other files can change the desk, but only the methods here can change what has been printed.
+pub type Game {
+  pub readonly seed: Int = first_seed,
+  pub readonly drafts: List<Draft> = [],
+  pub desk: Desk = Desk {},
+}
+  // No method loses or changes a column that the scrapbook had, even one that's added later.
+  claim every method {
+    @seed == old @seed and scrapbook(@seed, @drafts).starts_with(scrapbook(old @seed, old @drafts))
+  }
+
 pub Game is Json
+
+// The columns that the page shows when it opens this save.
+spec fn scrapbook(seed: Int, drafts: [Draft]) -> [Column] { replay(seed, drafts).columns }
+
+pub fn Game.new(seed: Int = first_seed) -> Game { Game { seed } }
 
 // Does nothing unless the draft answers a letter that's waiting, so it can't be printed twice.
 pub fn Game.send_to_press(edit self, draft: Draft) {
+  spec before = replay(old @seed, old @drafts)
+  claim if before.postbag.has(draft.writer) {
+    scrapbook(@seed, @drafts).size == before.columns.size + 1
+      and scrapbook(@seed, @drafts)[before.columns.size].draft == draft
+      and scrapbook(@seed, @drafts)[before.columns.size].town == before.town
+      and @desk == Desk {}
+  } else {
+    identical(self, old self)
+  }
+
   var played = replay(@seed, @drafts)
-  if played.print(draft) { @move_on_to(played) }
+  if not played.print(draft) { return }
+
+  prove played.drafts()[..played.columns.size - 1] == before.drafts()
+  proof reopens_as_it_was(played)
+  (@drafts, @desk) = (played.drafts(), Desk {})
 }
 
 // The office boy writes every column that's due before this week.
 pub fn Game.take_holiday(edit self, back_in_week: Int) {
-  var played = replay(@seed, @drafts)
-  while played.week() < back_in_week {
-    if not played.print(office_boys_draft(played) else break) { panic("he chose from the postbag") }
-    @move_on_to(played)
+  spec had = scrapbook(old @seed, old @drafts).size
+  spec due = min(back_in_week - 1, weeks_in_year)
+  claim if due <= had {
+    identical(self, old self)
+  } else {
+    scrapbook(@seed, @drafts).size == due
+      and @desk == Desk {}
+      and every i in had..due { scrapbook(@seed, @drafts)[i].draft.is_by_office_boy }
   }
-}
 
-fn Game.move_on_to(edit self, played: Year) {
-  @drafts = played.columns.map(column => column.draft)
-  @desk = Desk {}
+  var played = replay(@seed, @drafts)
+  if played.is_over() or played.week() >= back_in_week { return }
+
+  while played.week() < back_in_week {
+    invariant played.seed == @seed and is_played_out(played)
+    invariant played.columns.starts_with(scrapbook(@seed, @drafts)) and played.columns.size <= due
+    invariant every i in had..played.columns.size { played.columns[i].draft.is_by_office_boy }
+
+    if not played.print(office_boys_draft(played) else break) { panic("he chose from the postbag") }
+  }
+
+  proof reopens_as_it_was(played)
+  (@drafts, @desk) = (played.drafts(), Desk {})
 }

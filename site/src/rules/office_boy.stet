@@ -21,6 +21,9 @@ const last_words: List<Text> = [
 
 // This is none once the year is over.
 pub fn office_boys_draft(year: Year) -> Draft? {
+  claim (result is none) == year.is_over()
+  claim if result is some(draft) { draft.is_by_office_boy and year.postbag.has(draft.writer) }
+
   // The year's own streams are numbered by the week, and he mustn't share their numbers.
   var rng = random.stream(year.seed, 1000 + year.week())
   writer = try rng.choice(year.postbag)

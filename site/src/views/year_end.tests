@@ -5,7 +5,7 @@ import ../rules/column { Draft }
 import ../rules/details { Edits }
 import ../rules/game { Game }
 import ../rules/year { Year }
-import ./playing { take_holiday }
+import ./playing { open_saved, take_holiday }
 
 with test_tabs
 
@@ -24,11 +24,9 @@ fn a_year_of_betrayal() -> BrowserTab {
     _ = played.print(Draft { writer: played.postbag[0], edits: Edits {}, reply })
   }
 
-  tab = open_tab("/")
-  tab.store(:local, "aunt-prudence", json.encode(Game {
-    drafts: played.columns.map(column => column.draft),
-  }))
-
+  var game = Game()
+  for draft in played.drafts() { game.send_to_press(draft) }
+  tab = open_saved(json.encode(game))
   tab.click("On to the year’s reckoning")
   tab
 }
