@@ -5,7 +5,7 @@ import ./rules/column { Draft }
 import ./rules/details { Topic, Treatment }
 import ./rules/game { Desk, Game }
 import ./rules/town { House }
-import ./rules/year { replay }
+import ./rules/year { Issue, replay }
 
 pub table Place | label: Str {
   desk          | "Desk"
@@ -53,14 +53,16 @@ pub fn choose_manner(manner: Manner) { @saved.change(game => game.desk.manner = 
 
 pub fn set_own_words(words: Str) { @saved.change(game => game.desk.own_words = words) }
 
-pub fn send_to_press(draft: Draft) {
-  @saved.change(game => game.send_to_press(draft))
+pub fn send_to_press(issue: Issue, draft: Draft) {
+  @saved.change(game => game.send_to_press(issue, draft))
   turn_page()
 }
 
-pub fn take_holiday(back_in_week: Int) {
-  @saved.change(game => game.take_holiday(back_in_week))
+// Returns false if another tab has moved on from that issue.
+pub fn take_holiday(from: Issue, back_in_week: Int) -> Bool {
+  is_taken = @saved.change(game => game.take_holiday(from, back_in_week))
   turn_page()
+  is_taken
 }
 
 pub fn begin_new_year() {

@@ -6,7 +6,7 @@ import ./column { Column, Draft }
 import ./details { Edits }
 import ./office_boy { office_boys_draft }
 import ./town { House }
-import ./year { Year, is_played_out, reopens_as_it_was, replay, weeks_in_year }
+import ./year { Issue, is_played_out, reopens_as_it_was, replay, weeks_in_year }
 
 // Everyone's first year is in the same town, which opens with a ladder, a lodger and a sister.
 const first_seed = 90
@@ -54,10 +54,12 @@ spec fn scrapbook(seed: Int, drafts: [Draft]) -> [Column] { replay(seed, drafts)
 
 pub fn Game.new(seed: Int = first_seed) -> Game { Game { seed } }
 
-// Does nothing unless the draft answers a letter that's waiting, so it can't be printed twice.
-pub fn Game.send_to_press(edit self, draft: Draft) {
+// Does nothing unless that issue is the next, and the draft answers a letter that's waiting. The
+// same person can write two weeks running, so the letter alone wouldn't stop it being printed
+// twice.
+pub fn Game.send_to_press(edit self, issue: Issue, draft: Draft) {
   spec before = replay(old @seed, old @drafts)
-  claim if before.postbag.has(draft.writer) {
+  claim if before.next_issue() == issue and before.postbag.has(draft.writer) {
     scrapbook(@seed, @drafts).size == before.columns.size + 1
       and scrapbook(@seed, @drafts)[before.columns.size].draft == draft
       and scrapbook(@seed, @drafts)[before.columns.size].town == before.town
@@ -67,27 +69,29 @@ pub fn Game.send_to_press(edit self, draft: Draft) {
   }
 
   var played = replay(@seed, @drafts)
-  if not played.print(draft) { return }
+  if played.next_issue() != issue or not played.print(draft) { return }
 
   prove played.drafts()[..played.columns.size - 1] == before.drafts()
   proof reopens_as_it_was(played)
   (@drafts, @desk) = (played.drafts(), Desk {})
 }
 
-// The office boy writes every column that's due before this week.
-pub fn Game.take_holiday(edit self, back_in_week: Int) {
+// The office boy writes every column from that issue until the week of the return. Returns false if
+// there are none, or if that issue is no longer the next.
+pub fn Game.take_holiday(edit self, from: Issue, back_in_week: Int) -> Bool {
   spec had = scrapbook(old @seed, old @drafts).size
   spec due = min(back_in_week - 1, weeks_in_year)
-  claim if due <= had {
-    identical(self, old self)
-  } else {
+  claim result == (from.seed == old @seed and from.week == had + 1 and had < due)
+  claim if result {
     scrapbook(@seed, @drafts).size == due
       and @desk == Desk {}
       and every i in had..due { scrapbook(@seed, @drafts)[i].draft.is_by_office_boy }
+  } else {
+    identical(self, old self)
   }
 
   var played = replay(@seed, @drafts)
-  if played.is_over() or played.week() >= back_in_week { return }
+  if played.next_issue() != from or played.is_over() or from.week >= back_in_week { return false }
 
   while played.week() < back_in_week {
     invariant played.seed == @seed and is_played_out(played)
@@ -99,4 +103,5 @@ pub fn Game.take_holiday(edit self, back_in_week: Int) {
 
   proof reopens_as_it_was(played)
   (@drafts, @desk) = (played.drafts(), Desk {})
+  true
 }

@@ -101,6 +101,15 @@ pub fn Year.drafts(self) -> List<Draft> { @columns.map(column => column.draft) }
 
 pub fn Year.week(self) -> Int { @columns.size + 1 }
 
+// One week's Gazette, in one town.
+pub data Issue { seed: Int, week: Int }
+
+pub fn Year.next_issue(self) -> Issue {
+  claim result.seed == @seed and result.week == @columns.size + 1
+
+  Issue { seed: @seed, week: @week() }
+}
+
 pub fn Year.is_over(self) -> Bool { @columns.size == weeks_in_year }
 
 // Returns false, and changes nothing, unless the draft answers a letter that's waiting.

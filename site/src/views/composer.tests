@@ -1,5 +1,5 @@
 import test_tabs { css, open_tab }
-import ./playing { bill, flattery, pencil, print }
+import ./playing { bill, flattery, open_saved, pencil, print }
 
 with test_tabs
 
@@ -51,6 +51,22 @@ test "a week that another tab has printed isn't printed again from an open quest
   tab.click("Print it anyway")
   expect tab.texts(css(".week, .circulation")) == ["Week 2 of 52", "528"]
   expect other.texts(css(".week, .circulation")) == ["Week 2 of 52", "528"]
+}
+
+test "an open question prints nothing next week, even if the same person has written again" {
+  tab = open_saved(`{"seed":12}`)
+  writer = tab.texts(css(".waiting strong"))[0]
+  tab.click("Answer {writer}")
+  print(tab)
+  other = open_tab("/")
+  pencil(other, [
+    "Cut the street", "Cut the trade", "Cut the pet", "Cut the trouble", "Cut the temper",
+  ])
+  other.click("Send to press")
+  other.click("Next")
+  expect other.texts(css(".waiting strong")).has(writer)
+  tab.click("Print it anyway")
+  expect tab.texts(css(".week")) == ["Week 2 of 52"]
 }
 
 test "the maxims are about this writer's trouble and its temper" {

@@ -23,6 +23,7 @@ pub view Editor(house: House) {
   action send() {
     skip if running
 
+    issue = office.year.next_issue()
     draft = office.desk.draft() else return
     if @foreseen.cover() == :blown {
       is_meant = await dialog.confirm(
@@ -35,7 +36,7 @@ pub view Editor(house: House) {
       if not is_meant { return }
     }
 
-    office.send_to_press(draft)
+    office.send_to_press(issue, draft)
   }
 
   <div class="spread">

@@ -9,7 +9,7 @@ const short_holiday = 4
 action leave_for(weeks: Int) {
   skip if running
 
-  back_in_week = office.year.week() + weeks
+  from = office.year.next_issue()
   columns = weeks.with_noun("column", "columns")
   is_meant = await dialog.confirm(
     "Leave Cyril in charge?",
@@ -19,8 +19,11 @@ action leave_for(weeks: Int) {
   )
   if not is_meant { return }
 
-  office.take_holiday(back_in_week)
-  toasts.show("Cyril wrote {columns}. See the scrapbook for the damage.")
+  if office.take_holiday(from, from.week + weeks) {
+    toasts.show("Cyril wrote {columns}. See the scrapbook for the damage.")
+  } else {
+    toasts.show("The column has moved on in another tab, so you stayed at home.")
+  }
 }
 
 pub view Holiday() {

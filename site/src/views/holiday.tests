@@ -18,3 +18,15 @@ test "a holiday can be thought better of" {
   tab.click("Stay")
   expect tab.texts(css(".week")) == ["Week 1 of 52"]
 }
+
+test "a holiday that was asked for in one year isn't taken out of the next" {
+  tab = open_tab("/")
+  take_holiday(tab, "For 4 weeks")
+  tab.click("Next")
+  tab.click("For the rest of the year")
+  other = open_tab("/")
+  for step in ["Scrapbook", "Begin a new year", "Throw it out"] { other.click(step) }
+  tab.click("Go on holiday")
+  expect tab.texts(css(".week")) == ["Week 1 of 52"]
+  expect tab.is_visible("The column has moved on in another tab, so you stayed at home.")
+}

@@ -4,7 +4,7 @@ import ../rules/advice { Reply }
 import ../rules/column { Draft }
 import ../rules/details { Edits }
 import ../rules/game { Game }
-import ../rules/year { Year }
+import ../rules/year { Issue, Year }
 import ./playing { open_saved, take_holiday }
 
 with test_tabs
@@ -25,7 +25,10 @@ fn a_year_of_betrayal() -> BrowserTab {
   }
 
   var game = Game()
-  for draft in played.drafts() { game.send_to_press(draft) }
+  for column in played.columns {
+    game.send_to_press(Issue { seed: 90, week: column.week }, column.draft)
+  }
+
   tab = open_saved(json.encode(game))
   tab.click("On to the year’s reckoning")
   tab
