@@ -2,6 +2,7 @@ import widgets/dialog
 import widgets/tabs
 import widgets/toasts
 import ./office
+import ./rules/game { Game }
 import ./views/editor { Editor }
 import ./views/masthead { Masthead }
 import ./views/morning_post { MorningPost }
@@ -9,6 +10,11 @@ import ./views/notebook { Notebook }
 import ./views/postbag { Postbag }
 import ./views/scrapbook { Scrapbook }
 import ./views/year_end { YearEnd }
+
+// No handler throws out the scrapbook, or hands the column to the office boy, without a yes.
+claim never uses Game.new except [office.begin_new_year, office.saved]
+claim before office.begin_new_year() { dialog.confirm returned true }
+claim before Game.take_holiday(_, _, _) { dialog.confirm returned true }
 
 view Page() {
   <div id="top" class="office light">
