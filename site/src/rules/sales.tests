@@ -1,4 +1,4 @@
-import ./samples { only_baker, sample_column }
+import ./samples { a_year_of_play, only_baker, sample_column }
 
 test "details and mended troubles sell copies, and harm loses them" {
   // Mrs Crumb is mended, Mr Spragg is worse off, and so is whoever gets Mr Mudge's lodger.
@@ -16,4 +16,38 @@ test "the circulation adds up week by week, and recovers from nothing and not fr
   (good, bad) = (sample_column(only_baker), sample_column(Edits {}))
   expect circulations([good, bad]) == [500, 504, 479]
   expect circulation(List.filled(30, bad) + [good]) == 4
+}
+
+// This goes straight from the pencil's marks and the roles, with the prices that the notebook
+// gives.
+fn plain_score(column: Column) -> Int {
+  edits = column.draft.edits
+  var score = 0
+  for mark in [edits.street, edits.trade, edits.pet, edits.trouble, edits.temper] {
+    score += match mark {
+      :kept => 4
+      :blurred => 2
+      :cut => 0
+    }
+  }
+
+  for house, role in column.roles {
+    score += match role {
+      :took_personally(:exposed) => return -25
+      :took_personally(:mended) => if house == column.draft.writer { 10 } else { 2 }
+      :took_personally(:worsened) | :inherited(_) => -5
+      :took_personally(:passed_on | :unchanged) | :bystander => 0
+    }
+  }
+
+  score
+}
+
+test "a year's circulation is what a plain reckoning makes it" (seed: Int) {
+  columns = a_year_of_play(seed).columns
+  figures = circulations(columns)
+  expect figures[0] == 500 and circulation(columns) == figures[52]
+  for i, column in columns {
+    expect figures[i + 1] == max(0, figures[i] + plain_score(column))
+  }
 }
