@@ -1,5 +1,5 @@
 import test_tabs { css, open_tab }
-import ./playing { bill, flattery, open_saved, pencil, print }
+import ./playing { bill, flattery, open_after, open_saved, pencil, print }
 
 with test_tabs
 
@@ -28,6 +28,25 @@ test "a half-written reply outlasts a reload, and can be changed" {
   expect tab.is_checked(bill) and tab.value("A last word of your own") == "Chin "
   tab.click("Change the locks.")
   expect tab.is_checked("Change the locks.") and not tab.is_checked(bill)
+}
+
+test "later in the year, what's printed is the proof that was read" {
+  (tab, _) = open_after(9)
+  tab.click("Next")
+  tab.click(css(".waiting:last-of-type button"))
+  pencil(tab, [
+    "Blur the street",
+    "Cut the trade",
+    "Cut the pet",
+    "Blur the temper",
+    "Cut the trouble",
+    bill,
+    flattery,
+  ])
+  tab.type("A last word of your own", "Chin up.")
+  proof_read = tab.texts(css(".clipping"))
+  tab.click("Send to press")
+  expect tab.texts(css(".week")) == ["Week 11 of 52"] and tab.texts(css(".clipping")) == proof_read
 }
 
 test "a certain exposure has to be confirmed" {

@@ -1,6 +1,9 @@
 import test_tabs { css, open_tab }
-import ../rules/town { House }
-import ./playing { bill, flattery, marked, pencil, print }
+import ../rules/advice { Outcome }
+import ../rules/town { House, houses }
+import ../words/follow_up { follow_up }
+import ../words/letter { letter_from }
+import ./playing { bill, flattery, marked, open_after, pencil, print }
 import ./scenery { doorstep }
 
 with test_tabs
@@ -98,4 +101,36 @@ test "the post waits through a reload, and next week starts with a clean desk an
   tab.click(css(".waiting:first-of-type button"))
   expect tab.count(css(".sentence mark")) == 5 and not tab.is_checked(bill)
   expect tab.texts(css(".choice small")) == ["Has worked on lodgers", "Has worked on the proud"]
+}
+
+// The words themselves are read in words/. This checks that they reach the screen.
+test "later in the year, the post and the scrapbook show each reader's own letter in full" {
+  (tab, year) = open_after(each(9, 10, 11))
+  column = year.columns[year.columns.size - 1]
+  letters = column.responses().map(response => {
+    (name, letter) = (response.person.name(), follow_up(column, response))
+    [
+      name,
+      letter.opening,
+      letter.quotation,
+      letter.report,
+      "P.S. {letter.postscript}",
+      "{letter.closing}, {name}",
+    ]
+  })
+
+  parts = ".follow-up :is(h3, p, blockquote, footer small)"
+  expect tab.texts(css(parts)) == letters[..min(5, letters.size)].flat_map(letter => letter)
+  expect tab.texts(css(".printed-letter, .printed-reply"))
+    == [letter_from(column.writer(), column.week).body(column.details), column.draft.reply.text()]
+  for outcome in Outcome.all {
+    expect marked(tab, "{outcome.name}:not(.heir)")
+      == houses()
+        .filter(house => column.roles[house] == :took_personally(outcome))
+        .map(house => Int(house))
+  }
+
+  tab.click("Scrapbook")
+  tab.click("Read the replies to week {column.week}")
+  expect tab.texts(css(parts)) == letters.flat_map(letter => letter)
 }

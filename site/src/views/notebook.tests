@@ -1,5 +1,5 @@
 import test_tabs { css, open_tab }
-import ./playing { pencil, print }
+import ./playing { open_after, pencil, print }
 
 with test_tabs
 
@@ -28,4 +28,21 @@ test "a search finds two of the seven lodgers, since the rest are still secret" 
   tab.click("Notebook")
   tab.type(css("input[type=search]"), "lodger")
   expect tab.texts(css("tbody td:first-child")) == ["Mrs Pargeter", "Mr Chudley"]
+}
+
+test "the address book is right about everyone, and has no trouble that wasn't confided" {
+  (tab, year) = open_after(9)
+  tab.click("Notebook")
+  expect tab.texts(css("tbody td:not(:last-child)")) == year.town.flat_map(person => {
+    facts = person.situation
+    var row: List<Text> = [person.name(), facts.street.label, facts.trade.name, facts.pet.name]
+    row.extend(
+      if person.is_trouble_known {
+        [facts.trouble.label, facts.temper.name]
+      } else {
+        ["not confided", "not confided"]
+      }
+    )
+    row
+  })
 }

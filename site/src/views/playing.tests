@@ -1,5 +1,8 @@
 // Steps that the page tests share.
+import json
 import test_tabs { BrowserTab, css, open_tab }
+import ../rules/game { Game }
+import ../rules/year { Issue, Year, replay }
 
 // Opens the page in a browser that holds this save.
 pub fn open_saved(save: [u8]) -> BrowserTab {
@@ -7,6 +10,13 @@ pub fn open_saved(save: [u8]) -> BrowserTab {
   tab.store(:local, "aunt-prudence", save.utf8_lossy())
   tab.reload()
   tab
+}
+
+// Opens the post on a morning when Cyril has written this many columns, and gives the year so far.
+pub fn open_after(weeks: Int) -> (BrowserTab, Year) {
+  var game = Game(seed: 7)
+  _ = game.take_holiday(Issue { seed: 7, week: 1 }, weeks + 1)
+  (open_saved(json.encode(game)), replay(game.seed, game.drafts))
 }
 
 pub fn pencil(tab: BrowserTab, marks: [Str]) {

@@ -3,6 +3,7 @@ import ../rules/advice { Outcome }
 import ../rules/column { Column, Role }
 import ../rules/saved_years { office_boy, one_exposure, reopened }
 import ../rules/town { House, houses }
+import ../words/letter { letter_from }
 import ./playing { bill, open_saved, pencil, print }
 
 with test_tabs
@@ -116,9 +117,12 @@ fn plain_name(column: Column, house: House) -> Text {
 test "a year saved by the first version opens with all 52 columns, and every note is true" {
   set_time_limit(2m)
   save = each(one_exposure, office_boy)
-  tab = open_saved(save)
+  (tab, columns) = (open_saved(save), reopened(save).columns)
   tab.click("Scrapbook")
   expect tab.count(css(".scrap")) == 52
-  expect tab.texts(css(".author p, .also, .scrap li"))
-    == reopened(save).columns.flat_map(plain_notes)
+  expect tab.texts(css(".author p, .also, .scrap li")) == columns.flat_map(plain_notes)
+  expect tab.texts(css(".printed-letter, .printed-reply")) == columns.flat_map(column => [
+    letter_from(column.writer(), column.week).body(column.details),
+    column.draft.reply.text(),
+  ])
 }

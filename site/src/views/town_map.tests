@@ -1,5 +1,6 @@
 import test_tabs { css, open_tab }
 import ../rules/year { Year }
+import ./playing { open_after }
 
 with test_tabs
 
@@ -46,5 +47,33 @@ test "whoever lives “north of the river” is drawn above it, and everyone els
   river = tab.attribute(css(".river-name"), "y")?.to_int() else panic("there's no river")
   for house, person in Year(90).town {
     expect (doorstep(House(house)).1 < river) == (person.situation.street.bank == :north)
+  }
+}
+
+test "every house and card is right about its owner, and shows no trouble that wasn't confided" {
+  (tab, year) = open_after(9)
+  tab.click("Next")
+  expect 0 < year.town.count(person => person.is_trouble_known) < 40
+  for house, person in year.town {
+    (plot, facts, is_known) = ("#house-{house}", person.situation, person.is_trouble_known)
+    expect tab.count(css("{plot} :is(.frontage.{facts.trade.name}, .animal.{facts.pet.name})")) == 2
+    expect tab.count(css("{plot} .flowers")) == if person.spirits > 0 { 1 } else { 0 }
+    expect tab.count(css("{plot} .rain-cloud")) == if person.spirits < 0 { 1 } else { 0 }
+    expect tab.count(css("{plot} .pin")) == if is_known { 1 } else { 0 }
+    if is_known {
+      expect tab.attribute(css("{plot} .pin"), "data-trouble") == facts.trouble.name
+    }
+
+    tab.hover(css(plot))
+    trouble: Text = if is_known {
+      "a {facts.temper.name} {facts.trouble.label}"
+    } else {
+      "not confided"
+    }
+
+    expect tab.texts(css(".person-card p")) == [
+      "{person.name()} of {house % 10 + 1} {facts.street.label}, a {facts.trade.name} who keeps {facts.pet.label}.",
+      "Trouble: {trouble}. Spirits: {about.spirits(person.spirits)}.",
+    ]
   }
 }
