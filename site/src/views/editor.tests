@@ -1,5 +1,5 @@
 import test_tabs { css, open_tab }
-import ./playing { marked, pencil }
+import ./playing { marked, open_after, pencil }
 
 with test_tabs
 
@@ -48,4 +48,39 @@ test "the pencil's marks outlast a reload, but don't carry over to another lette
   tab.click("Put it back")
   tab.click("Answer Miss Quill")
   expect tab.attribute("Keep the pet", "aria-pressed") == "true"
+}
+
+test "later in the year, the map foresees from this week's town, and gives no secret away" {
+  (tab, year) = open_after(9)
+  writer = year.postbag[0]
+  tab.click("Next")
+  tab.click("Answer {year.town[writer].name()}")
+  pencil(tab, ["Cut the street", "Cut the trade", "Cut the pet", "Cut the temper"])
+  for house, person in year.town {
+    (mark, note) = if house == writer {
+      ("writer", "wrote to you")
+    } else if not person.is_trouble_known {
+      ("possible", "might think it’s about them")
+    } else if person.situation.trouble == year.town[writer].situation.trouble {
+      ("sure", "will think it’s about them")
+    } else {
+      ("ruled_out", "won’t think it’s about them")
+    }
+
+    expect tab.attribute(css("#house-{house}.{mark}"), "aria-label") == "{person.name()} {note}"
+    expect tab.count(css("#house-{house} [data-trouble]"))
+      == if person.is_trouble_known { 1 } else { 0 }
+  }
+
+  expect ["sure", "possible", "ruled_out"].all(mark => not marked(tab, mark).is_empty())
+}
+
+test "the marked letter shows what's kept, what's struck out and what's put in" {
+  tab = open_tab("/")
+  tab.click("Answer Mrs Pargeter")
+  pencil(tab, ["Blur the pet", "Cut the trouble"])
+  expect tab.texts(css(".sentence mark")) == ["in Church Walk", "a teacher", "dreadfully proud"]
+  expect tab.texts(css(".sentence del"))
+    == ["a cat", "I am plagued by my lodger, who neither pays nor leaves."]
+  expect tab.texts(css(".sentence ins")) == ["something with fur"]
 }

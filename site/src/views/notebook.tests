@@ -46,3 +46,17 @@ test "the address book is right about everyone, and has no trouble that wasn't c
     row
   })
 }
+
+test "the notebook gives each outcome its true cause" {
+  tab = open_tab("/")
+  tab.click("Notebook")
+  for (outcome, cause) in [
+    ("mended", "suited the trouble, and how they explained it suited the temper"),
+    ("passed_on", "The deed was right and the manner wrong"),
+    ("unchanged", "The manner was right, but the deed was not"),
+    ("worsened", "Neither was right"),
+    ("exposed", "fitted nobody but the writer"),
+  ] {
+    expect tab.has_text(css(".notebook .outcome.{outcome} + span"), cause)
+  }
+}

@@ -2,7 +2,7 @@ import ../rules/details { Edits, printed_details }
 import ../rules/facts { Situation }
 import ../rules/samples { a_year_of_play, all_cut, sample_town }
 import ../rules/town { houses }
-import ./phrases { is_true_of, mentions }
+import ./phrases { is_true_of, mentions, mentions_any_fact }
 
 fn printed(edits: Edits) -> Text {
   plain = Letter {
@@ -35,6 +35,12 @@ test "the printed words around the details don't depend on the writer's situatio
   (theirs, anothers) =
     (letter_from(writer, 3), letter_from(Person { ..writer, situation: other }, 3))
   expect theirs.body([]) == anothers.body([]) and theirs.pen_name == anothers.pen_name
+}
+
+test "the printed words around the details name no fact that a reader could go by" {
+  expect (openings + questions + pen_names).filter(words => mentions_any_fact(words)) == []
+  for topic in Topic.all { expect not leads(topic).any(lead => mentions_any_fact(lead)) }
+  expect mentions_any_fact("Forgive the blots, which are my lodger’s.")
 }
 
 test "those who act on a column are just those of whom its printed words are true" (seed: Int) {

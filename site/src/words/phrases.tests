@@ -44,6 +44,14 @@ table ways_to_say_temper(temper: Temper) -> [Str; 2] {
 
 pub fn mentions(text: Str, cues: [Str]) -> Bool { cues.any(cue => text.contains(cue)) }
 
+pub fn mentions_any_fact(text: Str) -> Bool {
+  Street.all.any(street => mentions(text, ways_to_say_street(street)))
+    or Trade.all.any(trade => mentions(text, ways_to_say_trade(trade)))
+    or Pet.all.any(pet => mentions(text, ways_to_say_pet(pet)))
+    or Trouble.all.any(trouble => mentions(text, ways_to_say_trouble(trouble)))
+    or Temper.all.any(temper => mentions(text, ways_to_say_temper(temper)))
+}
+
 pub fn troubles_in(text: Str) -> List<Trouble> {
   Trouble.all.filter(trouble => text.contains(ways_to_say_trouble(trouble)[0]))
 }
