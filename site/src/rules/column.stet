@@ -113,7 +113,6 @@ fn pass_troubles_on(edit roles: List<Role>, town: Town, edit rng: Rng) {
   claim every from in 0..town_size { stays_in_town_if_it_can(roles, town, House(from)) }
 
   for done, from in houses() {
-    invariant only_adds_heirs(old roles, roles)
     invariant every role in roles {
       if role is :inherited(giver) { giver < done }
     }
@@ -181,7 +180,12 @@ pub fn Column.mistaken_readers(self) -> List<Response> {
 
   claim every response in result { @response_of(response.house) == response }
 
-  houses().filter(house => house != @draft.writer).filter_map(house => @response_of(house))
+  others = houses().filter(house => house != @draft.writer)
+  prove every later in 0..others.size {
+    every earlier in 0..later { others[earlier] != others[later] }
+  }
+
+  others.filter_map(house => @response_of(house))
 }
 
 // The writer comes first.

@@ -70,11 +70,6 @@ pub proof fn keeps_every_secret(town: Town, other: Town, writer: House, details:
 
   prove every house in 0..town_size {
     chance_of(town[house], details) == chance_of(other[house], details)
-  } by {
-    spec theirs = other[house].situation
-    if not town[house].is_trouble_known {
-      keeps_secrets(town[house], theirs.trouble, theirs.temper, details)
-    }
   }
 }
 

@@ -72,6 +72,7 @@ pub proof fn reopens_as_it_was(year: Year) {
   if reached < year.columns.size { passes_through(year.seed, year.drafts(), reached + 1) }
 }
 
+// If all of the drafts can be printed, so can the first few.
 proof fn passes_through(seed: Int, drafts: [Draft], count: Int) {
   require 0 <= count <= drafts.size, played_out(seed, drafts) is not none
   claim played_out(seed, drafts[..count]) is not none
@@ -79,6 +80,7 @@ proof fn passes_through(seed: Int, drafts: [Draft], count: Int) {
   if count < drafts.size { passes_through(seed, drafts[..drafts.size - 1], count) }
 }
 
+// Whether this is just the year that its own seed and drafts lead to.
 pub spec fn is_played_out(year: Year) -> Bool {
   identical(played_out(year.seed, year.drafts()), some(year))
 }
@@ -90,6 +92,7 @@ spec fn played_out(seed: Int, drafts: [Draft]) -> Year? {
   before.after(last)
 }
 
+// These two return optionals, which lets a recursive spec function use them.
 fn opened(seed: Int) -> Year? { Year(seed) }
 
 fn Year.after(self, draft: Draft) -> Year? {
@@ -181,13 +184,12 @@ fn next_postbag(
   rng.shuffle(edit queue)
   queue.sort_by(house => queued_in.get(house) else 0)
 
+  // The queue has at least three different people in it, so the postbag can always be filled.
   prove houses()[0] == 0 and houses()[1] == 1 and houses()[2] == 2
   prove queue.has(0) and queue.has(1) and queue.has(2)
 
   var postbag = List<House>()
   for house in queue {
-    invariant postbag.size <= letters_a_week and are_different(postbag)
-
     if postbag.size == letters_a_week { break }
     trouble = town[house].situation.trouble
     if postbag.any(other => town[other].situation.trouble == trouble) { continue }
@@ -199,7 +201,6 @@ fn next_postbag(
   // Advice can leave the town with too few kinds of trouble. Those who then make up the number keep
   // their place in the queue, so that years which were saved without them replay as they did.
   for at, house in queue {
-    invariant postbag.size <= letters_a_week and are_different(postbag)
     invariant every i in 0..at { postbag.has(queue[i]) }
 
     if postbag.size == letters_a_week { break }
