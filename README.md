@@ -19,37 +19,64 @@ It's written in Stet, whose pages are experimental. It has only been tried in Ch
 
 ## The rules that it keeps
 
-These are proved, for every town and every way of editing a letter:
+These are proved, for every town, every way of editing a letter and every save:
 
-- **A reader takes a column personally when every printed detail fits them, and only then.**
+- **A reader takes a column personally when every printed detail fits them, and only then.** That
+  means sharing each fact that was kept, and the group of each that was blurred. Each such reader is
+  listed once among those who acted, with their own outcome.
 - **The writer is exposed when the details fit nobody else, and only then.** Nobody else is ever
-  exposed, and an exposure always counts against the circulation.
+  exposed, and an exposure always scores below zero.
 - **The details that go to print are just those that the pencil left,** and are true of the writer.
-- **Consequences are real.** A reader's outcome comes from their own trouble, and next week's town
-  agrees with it. A mended trouble has gone, a worsened one stays and lowers their spirits, and
-  whoever inherits one has it. Nobody else's trouble or spirits change.
-- **A follow-up's quotation is exactly the text of its column's reply.**
+- **Consequences are real.** A reader's trouble goes if the counsel suits it, and nobody suffers if
+  the manner suits its temper. Every week's town agrees with the column before. A mended trouble has
+  gone, a worsened one stays and lowers their spirits, and whoever inherits one has it. Nobody else's
+  trouble or spirits change.
+- **A trouble that's passed on goes to one person at most,** a bystander who didn't have one like it.
+  It leaves town only when no such person is left.
+- **A follow-up's quotation is exactly its column's reply:** the counsel, the manner and the last word.
 - **The forecast doesn't mislead.** A writer who is called safe isn't exposed, and one who "will be
-  exposed" is. Its guess about a reader doesn't depend on a trouble that they haven't confided.
-- Printing a column leaves the earlier ones as they were, and a year has at most 52. Every trouble
-  has some reply that suits it.
+  exposed" is. It's in doubt only about readers who haven't confided, and doesn't depend on their
+  troubles. After the first week, a trouble becomes known only by a letter or a follow-up.
+- **The scrapbook keeps its columns.** Going to press adds that one column, a holiday adds the office
+  boy's up to the week of the return, and both leave the earlier ones as they were. Either does nothing
+  if the week or the town has changed since it was asked for. The drafts that they save replay to the
+  same year, and a replay stops early only at a draft whose letter wasn't waiting.
+- A new year and a holiday each begin only after a yes in a dialog.
+- Three different people's letters wait each week, until the 52nd column ends the year. Every trouble
+  has some reply that suits it, and advice is remembered as having worked only where it suits.
+
+The proofs stop here:
+
+- They're about details and outcomes, and not about the words for them or what the page draws.
+- They take the tables as given: which group a fact is in, and which advice suits what.
+- They're about one version of the game. They don't say that a later one replays a save the same way.
+- They don't cover writing a save to the browser and reading it back, or which values the page hands
+  to the rules. The one about dialogs relies on Stet's experimental model of a page.
+- They don't say that a call never panics.
 
 These are only tested:
 
-- All of the prose: that a sentence says what its detail means, and that a follow-up tells the story
-  of that reader's outcome. The tests spell out samples, and not every story.
-- All that the page draws: the quotations on screen, the map, the scrapbook's notes and totals, the
-  chart and the address book.
-- The table of outcomes, the scores, the prizes, the choice of each week's letters, and the office boy.
+- **The words say what the rules did.** The tests have their own account, written by hand, of what the
+  words mean. By it, every sentence that can be printed is true of just those whom its detail fits,
+  and every follow-up tells of the advice that was given, how it was taken, the outcome and the heir.
+  The maxims are read the same way. The tests go by cue words, so they'd miss a rewrite that kept the
+  cue and changed the sense. A new sentence needs a new cue.
+- **Saved years still open.** Three finished saves from the first version, and twenty more years of
+  random play, have to give the same columns as they did then. See `rules/saved_years.tests`.
+- What the page draws: the letters and quotations, the map, the address book, the scrapbook's notes
+  and totals, and the chart. That includes showing no trouble that wasn't confided.
+- The scores and the prizes, whose letters come each week, and what the office boy writes.
 - Saving, including a damaged save, full storage and a second tab, and fitting a phone.
 
-The printed layout of the scrapbook is neither proved nor tested.
+The printed layout of the scrapbook, and what the icons and faces look like, are neither proved nor
+tested.
 
 ## Where the brief was silent
 
 - Everyone always has one trouble. When it's mended or passed on they find a new one, which is secret
-  until they write. A trouble that's passed to someone takes the place of their own, and if there's no
-  bystander to take it, it leaves town.
+  until they write. A trouble that's passed to someone takes the place of their own.
+- A week's three letters are about different troubles, unless advice has left the town with fewer than
+  three kinds. Whoever then makes up the number keeps their place in the queue to write.
 - A detail is one of five facts: street, trade, pet, trouble, and the temper of whoever causes it. The
   rest of a letter says nothing about its writer. With all five cut, the whole town acts.
 - An exposed writer never gets to follow the advice, and goes half a year back in the queue to write.
@@ -58,7 +85,8 @@ The printed layout of the scrapbook is neither proved nor tested.
 - The first year is in the same town for everyone. Each new year has a random town, and replaces the
   old scrapbook.
 - The browser saves the seed and the drafts, and the year is replayed from them. So a change to how
-  towns or postbags are drawn would cut short the years that people have saved.
+  towns or postbags are drawn would cut short the years that people have saved. If a save does hold a
+  draft that can't be printed, play goes on from there, and the next column replaces the rest.
 
 ## The code
 
