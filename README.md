@@ -27,10 +27,11 @@ These are proved, for every town, every way of editing a letter and every save:
 - **The writer is exposed when the details fit nobody else, and only then.** Nobody else is ever
   exposed, and an exposure always scores below zero.
 - **The details that go to print are just those that the pencil left,** and are true of the writer.
-- **Consequences are real.** A reader's trouble goes if the counsel suits it, and nobody suffers if
-  the manner suits its temper. Every week's town agrees with the column before. A mended trouble has
-  gone, a worsened one stays and lowers their spirits, and whoever inherits one has it. Nobody else's
-  trouble or spirits change.
+- **Consequences are real.** For anyone who follows the advice, the trouble goes if the counsel suits
+  it, and nobody suffers if the manner suits its temper. Every week's town agrees with the column
+  before. A mended trouble has gone, a worsened one stays and lowers their spirits, and whoever
+  inherits one has it. An exposed writer keeps theirs, in lower spirits. Other bystanders are as
+  they were.
 - **A trouble that's passed on goes to one person at most,** a bystander who didn't have one like it.
   It leaves town only when no such person is left.
 - **A follow-up's quotation is exactly its column's reply:** the counsel, the manner and the last word.
