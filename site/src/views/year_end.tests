@@ -5,7 +5,7 @@ import ../rules/column { Draft }
 import ../rules/details { Edits }
 import ../rules/game { Game }
 import ../rules/year { Issue, Year }
-import ./playing { open_saved, take_holiday }
+import ./playing { open_after, open_saved, take_holiday }
 
 with test_tabs
 
@@ -68,6 +68,17 @@ test "a new year clears the scrapbook only once that's confirmed, and brings new
   expect writers.size == 3 and writers != ["Miss Thring", "Mrs Pargeter", "Miss Quill"]
   tab.reload()
   expect tab.texts(css(".waiting strong")) == writers
+}
+
+test "a yes to throwing out one year's scrapbook doesn't throw out the next year's" {
+  (tab, _) = open_after(1)
+  tab.click("Scrapbook")
+  tab.click("Begin a new year")
+  other = open_tab("/")
+  for step in ["Scrapbook", "Begin a new year", "Throw it out"] { other.click(step) }
+  take_holiday(other, "For 4 weeks")
+  tab.click("Throw it out")
+  expect other.texts(css(".week")) == ["Week 5 of 52"]
 }
 
 test "the Editor's opinion rises with the circulation" {
