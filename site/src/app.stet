@@ -8,13 +8,16 @@ import ./views/masthead { Masthead }
 import ./views/morning_post { MorningPost }
 import ./views/notebook { Notebook }
 import ./views/postbag { Postbag }
+import ./views/question
 import ./views/scrapbook { Scrapbook }
 import ./views/year_end { YearEnd }
 
-// No handler throws out the scrapbook, or hands the column to the office boy, without a yes.
+// No handler throws out the scrapbook, or hands the column to the office boy, without a yes. Every
+// question goes through `ask`, which doesn't count a yes that another tab has overtaken.
+claim never uses dialog.confirm except [question.ask]
 claim never uses Game.new except [office.begin_new_year, office.saved]
-claim before office.begin_new_year() { dialog.confirm returned true }
-claim before Game.take_holiday(_, _, _) { dialog.confirm returned true }
+claim before office.begin_new_year() { question.ask returned true }
+claim before Game.take_holiday(_, _, _) { question.ask returned true }
 
 view Page() {
   <div id="top" class="office light">

@@ -16,6 +16,7 @@ pub table Place | label: Str {
 pub var place = Place.desk
 
 live saved = storage.slot("aunt-prudence", Game())
+pub live game = @saved.value
 
 // These stand between the save and the year, so that work at the desk doesn't replay the year.
 live seed = @saved.value.seed

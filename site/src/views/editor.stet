@@ -1,5 +1,4 @@
 // The desk while a letter is being edited and answered.
-import widgets/dialog
 import ../office
 import ../rules/details { printed_details }
 import ../rules/forecast { forecast }
@@ -11,6 +10,7 @@ import ./clipping { Clipping }
 import ./composer { Composer }
 import ./marks { forecast_marks }
 import ./outlook { Outlook }
+import ./question
 import ./town_map { TownMap, TroubleLegend }
 
 pub view Editor(house: House) {
@@ -26,7 +26,7 @@ pub view Editor(house: House) {
     issue = office.year.next_issue()
     draft = office.desk.draft() else return
     if @foreseen.cover() == :blown {
-      is_meant = await dialog.confirm(
+      is_meant = await question.ask(
         "Expose {@writer.name()}?",
         detail: "These details fit nobody else, so the whole town will know who wrote.",
         accept: "Print it anyway",

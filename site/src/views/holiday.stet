@@ -1,8 +1,8 @@
 // A way to let some weeks go by.
-import widgets/dialog
 import widgets/toasts
 import ../office
 import ../rules/year { weeks_in_year }
+import ./question
 
 const short_holiday = 4
 
@@ -11,18 +11,14 @@ action leave_for(weeks: Int) {
 
   from = office.year.next_issue()
   columns = weeks.with_noun("column", "columns")
-  is_meant = await dialog.confirm(
+  is_meant = await question.ask(
     "Leave Cyril in charge?",
     detail: "The office boy will write {columns} in your name. He is fourteen.",
     accept: "Go on holiday",
     decline: "Stay",
   )
-  if not is_meant { return }
-
-  if office.take_holiday(from, from.week + weeks) {
+  if is_meant and office.take_holiday(from, from.week + weeks) {
     toasts.show("Cyril wrote {columns}. See the scrapbook for the damage.")
-  } else {
-    toasts.show("The column has moved on in another tab, so you stayed at home.")
   }
 }
 

@@ -28,5 +28,5 @@ test "a holiday that was asked for in one year isn't taken out of the next" {
   for step in ["Scrapbook", "Begin a new year", "Throw it out"] { other.click(step) }
   tab.click("Go on holiday")
   expect tab.texts(css(".week")) == ["Week 1 of 52"]
-  expect tab.is_visible("The column has moved on in another tab, so you stayed at home.")
+  expect tab.is_visible("The game has moved on in another tab, so nothing was done.")
 }

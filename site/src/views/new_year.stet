@@ -1,10 +1,10 @@
-import widgets/dialog
 import ../office
+import ./question
 
 action start_afresh() {
   skip if running
 
-  is_meant = await dialog.confirm(
+  is_meant = await question.ask(
     "Throw out this scrapbook?",
     detail: "A new year begins with new townspeople, and this year’s columns can’t be got back.",
     accept: "Throw it out",
