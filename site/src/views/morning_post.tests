@@ -1,9 +1,14 @@
+import json
 import test_tabs { css, open_tab }
-import ../rules/advice { Outcome }
+import ../rules/advice { Outcome, Reply }
+import ../rules/column { Draft }
+import ../rules/game { Game }
+import ../rules/samples { all_cut }
 import ../rules/town { House, houses }
+import ../rules/year { replay }
 import ../words/follow_up { follow_up }
 import ../words/letter { letter_from }
-import ./playing { bill, flattery, marked, open_after, pencil, print }
+import ./playing { bill, flattery, marked, open_after, open_saved, pencil, print }
 import ./scenery { doorstep }
 
 with test_tabs
@@ -133,4 +138,23 @@ test "later in the year, the post and the scrapbook show each reader's own lette
   tab.click("Scrapbook")
   tab.click("Read the replies to week {column.week}")
   expect tab.texts(css(parts)) == letters.flat_map(letter => letter)
+}
+
+// Every detail is cut every week, so the whole town acts and sales soon fall to nothing.
+fn ruinous_game(seed: Int, weeks: Int) -> Game {
+  var game = Game(seed: seed)
+  for _ in 0..weeks {
+    year = replay(seed, game.drafts)
+    reply = Reply { counsel: :bill, manner: :flattery }
+    game.send_to_press(year.next_issue(), Draft { writer: year.postbag[0], edits: all_cut, reply })
+  }
+
+  game
+}
+
+test "a paper that sells nothing has no copies to lose" {
+  before = open_saved(json.encode(ruinous_game(90, 11)))
+  expect before.texts(css(".circulation")) == ["0"]
+  after = open_saved(json.encode(ruinous_game(90, 12)))
+  expect after.texts(css(".circulation, .net dd")) == ["0", "+0"]
 }
