@@ -1,5 +1,5 @@
 import json
-import test_tabs { css, open_tab }
+import test_tabs { BrowserTab, css, open_tab }
 import ../rules/advice { Outcome, Reply }
 import ../rules/column { Draft }
 import ../rules/game { Game }
@@ -157,4 +157,29 @@ test "a paper that sells nothing has no copies to lose" {
   expect before.texts(css(".circulation")) == ["0"]
   after = open_saved(json.encode(ruinous_game(90, 12)))
   expect after.texts(css(".circulation, .net dd")) == ["0", "+0"]
+}
+
+fn figures(tab: BrowserTab, selector: Str) -> List<Int> {
+  tab.texts(css(selector)).map(text => text.replace("−", "-").to_int() else panic("not a number"))
+}
+
+test "each week's sales add up to what the masthead moved by, through a fall and a recovery" {
+  set_time_limit(2m)
+  tab = open_tab("/")
+  var circulations: List<Int> = [500]
+  for week in 1..=8 {
+    // The first six go to the whole town, and the rest to the few who are most like the writer.
+    tab.click(css(".waiting:first-of-type button"))
+    pencil(tab, ["Cut the street", "Cut the trade", "Cut the pet"])
+    if week <= 6 { pencil(tab, ["Cut the trouble", "Cut the temper"]) }
+    print(tab)
+
+    circulations.extend(figures(tab, ".circulation"))
+    change = circulations[week] - circulations[week - 1]
+    expect figures(tab, ".net dd") == [change]
+    expect figures(tab, ".sales :not(.net) > dd").sum() == change
+    tab.click("Next")
+  }
+
+  expect circulations[4] > 0 and circulations[5..7] == [0, 0] and circulations[8] > 0
 }
