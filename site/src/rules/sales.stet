@@ -64,3 +64,11 @@ pub fn circulations(columns: [Column]) -> List<Int> {
 }
 
 pub fn circulation(columns: [Column]) -> Int { circulations(columns)[columns.size] }
+
+// This is the column's score, unless that would take away more copies than were being sold.
+pub fn change_in_circulation(columns: [Column], week: Int) -> Int {
+  require 1 <= week <= columns.size
+
+  figures = circulations(columns)
+  figures[week] - figures[week - 1]
+}

@@ -1,7 +1,7 @@
 // The results of last week's column, as they arrive in the post.
 import ../office
 import ../rules/column { Column }
-import ../rules/sales { entries, net_copies }
+import ../rules/sales { change_in_circulation, entries, net_copies }
 import ../words/headline { headline, signed }
 import ./clipping { PrintedColumn }
 import ./follow_up_letter { FollowUpLetter }
@@ -51,6 +51,9 @@ pub view MorningPost(column: Column) {
 }
 
 view Sales(column: Column) {
+  live change = change_in_circulation(office.year.columns, column.week)
+  live spared = @change - net_copies(column)
+
   <dl class="sales">
     for entry in entries(column) {
       <div>
@@ -60,9 +63,12 @@ view Sales(column: Column) {
         <dd class.loss={entry.copies() < 0}>{signed(entry.copies())}</dd>
       </div>
     }
+    if @spared > 0 {
+      <div><dt>"No readers left to lose"</dt><dd>{signed(@spared)}</dd></div>
+    }
     <div class="net">
       <dt>"Change in circulation"</dt>
-      <dd class.loss={net_copies(column) < 0}>{signed(net_copies(column))}</dd>
+      <dd class.loss={@change < 0}>{signed(@change)}</dd>
     </div>
   </dl>
 }

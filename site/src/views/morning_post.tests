@@ -167,12 +167,12 @@ test "each week's sales add up to what the masthead moved by, through a fall and
   set_time_limit(2m)
   tab = open_tab("/")
   var circulations: List<Int> = [500]
-  for week in 1..=8 {
-    // The first six go to the whole town, and the rest to the few who are most like the writer.
+  for week in 1..=7 {
+    // The first six go to the whole town, and the last is good advice about a brazen sister.
     tab.click(css(".waiting:first-of-type button"))
     pencil(tab, ["Cut the street", "Cut the trade", "Cut the pet"])
     if week <= 6 { pencil(tab, ["Cut the trouble", "Cut the temper"]) }
-    print(tab)
+    print(tab, counsel: if week <= 6 { bill } else { "Find them something useful to do." })
 
     circulations.extend(figures(tab, ".circulation"))
     change = circulations[week] - circulations[week - 1]
@@ -181,5 +181,5 @@ test "each week's sales add up to what the masthead moved by, through a fall and
     tab.click("Next")
   }
 
-  expect circulations[4] > 0 and circulations[5..7] == [0, 0] and circulations[8] > 0
+  expect circulations[4] > 0 and circulations[5..7] == [0, 0] and circulations[7] > 0
 }
