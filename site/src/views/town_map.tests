@@ -77,3 +77,12 @@ test "every house and card is right about its owner, and shows no trouble that w
     ]
   }
 }
+
+test "the map's key comes back once the keyboard has passed through the map" {
+  tab = open_tab("/")
+  tab.click("Answer Mrs Pargeter")
+  tab.press_in("Cut the temper", "tab")
+  expect tab.count(css(".person-card")) == 1
+  tab.press("tab")
+  expect tab.count(css(".legend")) == 1
+}
