@@ -86,3 +86,27 @@ test "the map's key comes back once the keyboard has passed through the map" {
   tab.press("tab")
   expect tab.count(css(".legend")) == 1
 }
+
+test "a look round any map leaves the screen as it was, by mouse or by keyboard" {
+  tab = open_tab("/")
+  steps: List<Text> = each(
+    [],
+    ["Answer Mrs Pargeter"],
+    ["For 4 weeks", "Go on holiday"],
+    ["For the rest of the year", "Go on holiday", "Next"],
+  )
+  for step in steps { tab.click(step) }
+  key = tab.texts(css("figcaption"))
+  if each("mouse", "keyboard") == "mouse" {
+    tab.hover(css("#house-0"))
+    tab.click(css("#house-1"))
+    expect tab.texts(css(".person-card strong")) == ["Mr Entwistle"]
+    tab.hover(css("h1"))
+  } else {
+    tab.press_in(css("#house-0"), "right")
+    expect tab.texts(css(".person-card strong")) == ["Mr Entwistle"]
+    tab.press("shift+tab")
+  }
+
+  expect tab.texts(css("figcaption")) == key and tab.count(css(".inspected")) == 0
+}
