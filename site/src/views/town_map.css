@@ -3,7 +3,7 @@
 
 .plot { --pin: var(--paper); --on-pin: var(--faded-ink); outline: none; cursor: help }
 .halo { fill: transparent; transition: fill .3s }
-.inspected .halo { stroke: var(--ink); stroke-width: 1.5; stroke-dasharray: 4 3 }
+.plot:is(.inspected, :focus-visible) .halo { stroke: var(--ink); stroke-width: 1.5; stroke-dasharray: 4 3 }
 .pin > path { fill: var(--pin); stroke: #4a3b2e; stroke-width: .9; transition: fill .3s }
 .pin-symbol { color: var(--on-pin); font-size: 16px }
 .pin-symbol text { fill: currentColor; font-size: 18px; font-weight: 700; text-anchor: middle }

@@ -9,8 +9,8 @@ import ./portrait { Portrait }
 import ./scenery { Scenery, doorstep, map_height, map_width }
 import ./symbols { OutcomeIcon, TroubleIcon }
 
-// `marks` has one for each house. The children are the legend, which shows until a house is pointed
-// at.
+// `marks` has one for each house. The children are the legend, which shows unless a house is being
+// looked at.
 pub view TownMap(town: Town, week: Int, marks: [Mark], children: view()) {
   var inspected: House? = none
 
@@ -42,6 +42,7 @@ pub view TownMap(town: Town, week: Int, marks: [Mark], children: view()) {
           tabindex={if @focused == house { 0 } else { -1 }}
           on.pointerenter={@inspected = house}
           on.focus={(@focused, @inspected) = (house, house)}
+          on.blur={if @inspected == house { @inspected = none }}
         />
       }
     </svg>
