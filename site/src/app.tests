@@ -1,5 +1,6 @@
-import test_tabs { css, open_tab }
-import ./views/playing { bill, flattery, pencil, print }
+import test_tabs { css, open_tab, role }
+import ./rules/saved_years { one_exposure }
+import ./views/playing { bill, flattery, open_saved, pencil, print }
 
 with test_tabs
 
@@ -36,6 +37,15 @@ test "a damaged save still leaves a game to play" {
     expect tab.count(css(".waiting")) == 3
     tab.close()
   }
+}
+
+test "a finished year whose save was cut short isn't replaced without a word" {
+  tab = open_saved(one_exposure[..5000])
+  expect tab.texts(css(".week")) == ["Week 1 of 52"]
+  expect tab.texts(role(:alert))
+    == ["Your saved year couldn’t be read, so this is a fresh one. Playing on will replace it."]
+  tab.click("Answer Mrs Pargeter")
+  expect tab.count(role(:alert)) == 0
 }
 
 test "the game goes on when the browser won't save it" {
