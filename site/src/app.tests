@@ -48,6 +48,25 @@ test "a finished year whose save was cut short isn't replaced without a word" {
   expect tab.count(role(:alert)) == 0
 }
 
+test "the page warns just when it shows fewer columns than were saved" {
+  set_time_limit(2m)
+  (sound, damaged) = each(
+    // The year comes through these whole.
+    (`"own_words":""`, `"own_words":"Chin up."`),
+    (`"is_post_read":false`, `"writer":1`),
+    // These leave a column whose letter wasn't waiting.
+    (`"seed":90`, `"seed":91`),
+    (`"writer":5,`, `"writer":35,`),
+    // These can't be read at all.
+    (`"writer":5,`, `"writer":40,`),
+    (`"bill"`, `"invoice"`),
+    (`"is_post_read":false`, `"is_post_read":0`),
+  )
+  tab = open_saved(one_exposure.replace(sound, damaged))
+  tab.click("Scrapbook")
+  expect tab.count(role(:alert)) == if tab.count(css(".scrap")) < 52 { 1 } else { 0 }
+}
+
 test "the game goes on when the browser won't save it" {
   tab = open_tab("/")
   tab.set_storage_full(true)
