@@ -3,6 +3,7 @@ import widgets/tabs
 import widgets/toasts
 import ./office
 import ./rules/game { Game }
+import ./views/damage_notice { DamageNotice }
 import ./views/editor { Editor }
 import ./views/masthead { Masthead }
 import ./views/morning_post { MorningPost }
@@ -22,6 +23,7 @@ claim before Game.take_holiday(_, _, _) { question.ask returned true }
 view Page() {
   <div id="top" class="office light">
     <Masthead/>
+    <DamageNotice/>
     <tabs.Tabs
       id="places"
       aria-label="Places"

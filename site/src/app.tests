@@ -1,6 +1,6 @@
 import test_tabs { css, open_tab, role }
 import ./rules/saved_years { one_exposure }
-import ./views/playing { bill, flattery, open_saved, pencil, print }
+import ./views/playing { bill, flattery, open_saved, pencil, print, take_holiday }
 
 with test_tabs
 
@@ -46,6 +46,17 @@ test "a finished year whose save was cut short isn't replaced without a word" {
     == ["Your saved year couldn’t be read, so this is a fresh one. Playing on will replace it."]
   tab.click("Answer Mrs Pargeter")
   expect tab.count(role(:alert)) == 0
+}
+
+test "a year that stops short says how much is missing, until the next column replaces it" {
+  tab = open_saved(one_exposure.replace(`"writer":5,`, `"writer":35,`))
+  tab.click("Next")
+  expect tab.texts(css(".week, [role=alert]")) == [
+    "Week 3 of 52",
+    "Your saved year has 52 columns, but 50 couldn’t be opened. The next column will replace what’s missing.",
+  ]
+  take_holiday(tab, "For 4 weeks")
+  expect tab.texts(css(".week, [role=alert]")) == ["Week 7 of 52"]
 }
 
 test "the page warns just when it shows fewer columns than were saved" {

@@ -17,6 +17,7 @@ pub var place = Place.desk
 
 live saved = storage.slot("aunt-prudence", Game())
 pub live game = @saved.value
+pub live is_save_unreadable = @saved.is_unreadable
 
 // These stand between the save and the year, so that work at the desk doesn't replay the year.
 live seed = @saved.value.seed
