@@ -4,7 +4,7 @@ import ../rules/column { Column, Role }
 import ../rules/saved_years { office_boy, one_exposure, reopened }
 import ../rules/town { House, houses }
 import ../words/letter { letter_from }
-import ./playing { bill, open_saved, pencil, print }
+import ./playing { bill, open_saved, pencil, print, take_holiday }
 
 with test_tabs
 
@@ -125,4 +125,13 @@ test "a year saved by the first version opens with all 52 columns, and every not
     letter_from(column.writer(), column.week).body(column.details),
     column.draft.reply.text(),
   ])
+}
+
+test "replies that were left open don't open again by themselves in another year" {
+  tab = after_two_weeks()
+  tab.click("Read the replies to week 1")
+  other = open_tab("/")
+  for step in ["Scrapbook", "Begin a new year", "Throw it out"] { other.click(step) }
+  take_holiday(other, "For 4 weeks")
+  expect tab.count(css(".scrap")) == 4 and tab.count(css(".bundle")) == 0
 }
