@@ -1,6 +1,6 @@
 import test_tabs { css, open_tab, role }
 import ./rules/saved_years { one_exposure }
-import ./views/playing { bill, flattery, open_saved, pencil, print, take_holiday }
+import ./views/playing { bill, flattery, open_after, open_saved, pencil, print, take_holiday }
 
 with test_tabs
 
@@ -76,6 +76,26 @@ test "the page warns just when it shows fewer columns than were saved" {
   tab = open_saved(one_exposure.replace(sound, damaged))
   tab.click("Scrapbook")
   expect tab.count(role(:alert)) == if tab.count(css(".scrap")) < 52 { 1 } else { 0 }
+}
+
+test "nothing that was opened or chosen in one year carries over to the next" {
+  set_time_limit(2m)
+  (tab, year) = open_after(4)
+  name = year.town[0].name()
+  looked_at = each("a person's columns", "a week's replies", "the address book")
+  place = if looked_at == "the address book" { "Notebook" } else { "Scrapbook" }
+  tab.click(place)
+  match looked_at {
+    "a person's columns" => tab.type("Follow", name)
+    "a week's replies" => tab.click("Read the replies to week 2")
+    else => tab.type(css("input[type=search]"), name)
+  }
+
+  other = open_tab("/")
+  for step in ["Scrapbook", "Begin a new year", "Throw it out"] { other.click(step) }
+  take_holiday(other, "For 4 weeks")
+  other.click(place)
+  expect tab.texts(css("main")) == other.texts(css("main"))
 }
 
 test "the game goes on when the browser won't save it" {
