@@ -34,7 +34,8 @@ view Page() {
       view label(place) { {place.label} }
     </tabs.Tabs>
     <main id="main" tabindex="-1">
-      <tabs.Panel id="places">
+      // A new year has other people and columns, so every view starts afresh with it.
+      <tabs.Panel id="places" key={office.year.seed}>
         match office.place {
           :desk => <Desk/>
           :scrapbook => <Scrapbook/>
