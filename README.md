@@ -17,9 +17,22 @@ the office boy.
 
 It's written in Stet, whose pages are experimental. It has only been tried in Chromium.
 
+## Questions for the owner
+
+- **Should a last word that names the writer expose them?** Today "Mrs Pargeter wrote this" is printed
+  and quoted, and she still writes that nobody has guessed. Only the five details count.
+- **Should "Put it back" keep the reply?** Today it drops the pencil's marks, the advice and the typed
+  last word without asking, even if the same letter is picked up again.
+- **Should a thrown-out scrapbook be recoverable?** Today a new year replaces it for good, and
+  printing it first is the only way to keep it.
+- **Should saves have a version?** Without one, a change to how towns or postbags are drawn would cut
+  saved years short, which the page warns of, or change who acted in them, which it can't tell.
+- **May a reader forget their own letter?** About once a year, someone whose letter was passed over
+  that very week follows up with "I do not remember writing to you", or the like.
+
 ## The rules that it keeps
 
-These are proved, for every town, every way of editing a letter and every save:
+These are proved, for every town and every way of editing a letter:
 
 - **A reader takes a column personally when every printed detail fits them, and only then.** That
   means sharing each fact that was kept, and the group of each that was blurred. Each such reader is
@@ -40,9 +53,9 @@ These are proved, for every town, every way of editing a letter and every save:
   troubles. After the first week, a trouble becomes known only by a letter or a follow-up.
 - **The scrapbook keeps its columns.** Going to press adds that one column, a holiday adds the office
   boy's up to the week of the return, and both leave the earlier ones as they were. Either does nothing
-  if the week or the town has changed since it was asked for. The drafts that they save replay to the
-  same year, and a replay stops early only at a draft whose letter wasn't waiting.
-- A new year and a holiday each begin only after a yes in a dialog.
+  if the week or the town has changed since it was asked for. What they save opens as the same year.
+- **A new year and a holiday each begin only after a yes.** No question's yes counts if another tab
+  changed the game while it was open. That a certain exposure asks first is only tested.
 - Three different people's letters wait each week, until the 52nd column ends the year. Every trouble
   has some reply that suits it, and advice is remembered as having worked only where it suits.
 
@@ -52,7 +65,9 @@ The proofs stop here:
 - They take the tables as given: which group a fact is in, and which advice suits what.
 - They're about one version of the game. They don't say that a later one replays a save the same way.
 - They don't cover writing a save to the browser and reading it back, or which values the page hands
-  to the rules. The one about dialogs relies on Stet's experimental model of a page.
+  to the rules, such as the last word that was typed.
+- The rule about a yes relies on Stet's experimental model of a page. It doesn't say which question
+  was asked, or cover two tabs that save at the same instant.
 - They don't say that a call never panics.
 
 These are only tested:
@@ -66,11 +81,13 @@ These are only tested:
   random play, have to give the same columns as they did then. See `rules/saved_years.tests`.
 - What the page draws: the letters and quotations, the map, the address book, the scrapbook's notes
   and totals, and the chart. That includes showing no trouble that wasn't confided.
-- The scores and the prizes, whose letters come each week, and what the office boy writes.
-- Saving, including a damaged save, full storage and a second tab, and fitting a phone.
+- The scores and the prizes, and that each week's sales add up to the change in circulation.
+- Whose letters come each week, and what the office boy writes.
+- Saving, including the warning about a damaged save, full storage and a second tab.
+- Using the map by keyboard, and fitting a phone.
 
-The printed layout of the scrapbook, and what the icons and faces look like, are neither proved nor
-tested.
+The printed layout of the scrapbook, and what the icons, the faces and the focus look like, are
+neither proved nor tested.
 
 ## Where the brief was silent
 
@@ -81,13 +98,13 @@ tested.
 - A detail is one of five facts: street, trade, pet, trouble, and the temper of whoever causes it. The
   rest of a letter says nothing about its writer. With all five cut, the whole town acts.
 - An exposed writer never gets to follow the advice, and goes half a year back in the queue to write.
-- The player's own last word is printed and quoted, but nobody acts on it or counts it as a detail,
-  even if it names the writer.
+- The player's own last word is printed and quoted, but nobody acts on it or counts it as a detail.
+- The circulation never falls below zero, and a loss beyond that isn't carried forward.
 - The first year is in the same town for everyone. Each new year has a random town, and replaces the
   old scrapbook.
-- The browser saves the seed and the drafts, and the year is replayed from them. So a change to how
-  towns or postbags are drawn would cut short the years that people have saved. If a save does hold a
-  draft that can't be printed, play goes on from there, and the next column replaces the rest.
+- The browser saves the seed and the drafts, and the year is replayed from them. A save that can't be
+  read gives a fresh year, and one with a draft that can't be printed opens up to that week. Either
+  way the page shows a warning, and playing on replaces what couldn't be opened.
 
 ## The code
 
