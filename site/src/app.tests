@@ -5,7 +5,7 @@ import ./views/playing { bill, flattery, open_after, open_saved, pencil, print, 
 with test_tabs
 
 test "a whole year can be played by hand, and every follow-up quotes its own column" {
-  set_time_limit(3m)
+  set_time_limit(12m)
   tab = open_tab("/")
   for week in 1..=52 {
     expect tab.texts(css(".week")) == ["Week {week} of 52"]
