@@ -96,3 +96,26 @@ test "the maxims are about this writer's trouble and its temper" {
     "The timid need a warm cup or a kindly collar.",
   ]
 }
+
+test "a last word with a townsperson's name in it can't go to press, and stays in the box" {
+  (words, names) = each(
+    ("Chin up, Mrs Pargeter.", "Pargeter"),
+    ("chin up, PARGETER", "Pargeter"),
+    ("Not a crumb.", "Crumb"),
+    ("Ask Mr Mudge’s opinion, or Miss Quill’s.", "Quill and Mudge"),
+  )
+  tab = open_tab("/")
+  tab.click("Answer Mrs Pargeter")
+  pencil(tab, ["Cut the trade", "Cut the pet", bill, flattery])
+  tab.type("A last word of your own", words)
+  for _ in 0..2 {
+    expect tab.is_disabled("Send to press") and tab.value("A last word of your own") == words
+    expect tab.texts(css(".names")) == ["The Gazette prints no names. Take out {names}."]
+    tab.reload()
+  }
+
+  tab.type("A last word of your own", "Chin up.")
+  expect not tab.has_text(css("main"), "prints no names")
+  tab.click("Send to press")
+  expect tab.texts(css(".week, .circulation")) == ["Week 2 of 52", "528"]
+}
