@@ -19,8 +19,6 @@ It's written in Stet, whose pages are experimental. It has only been tried in Ch
 
 ## Questions for the owner
 
-- **Should a last word that names the writer expose them?** Today "Mrs Pargeter wrote this" is printed
-  and quoted, and she still writes that nobody has guessed. Only the five details count.
 - **Should "Put it back" keep the reply?** Today it drops the pencil's marks, the advice and the typed
   last word without asking, even if the same letter is picked up again.
 - **Should a thrown-out scrapbook be recoverable?** Today a new year replaces it for good, and
@@ -54,6 +52,8 @@ These are proved, for every town and every way of editing a letter:
 - **The scrapbook keeps its columns.** Going to press adds that one column, a holiday adds the office
   boy's up to the week of the return, and both leave the earlier ones as they were. Either does nothing
   if the week or the town has changed since it was asked for. What they save opens as the same year.
+- **The Gazette prints no names.** The player's column is refused if a townsperson's surname was found
+  in its last word. Finding the names is only tested, and so is that the office boy uses none.
 - **A new year and a holiday each begin only after a yes.** No question's yes counts if another tab
   changed the game while it was open. That a certain exposure asks first is only tested.
 - Three different people's letters wait each week, until the 52nd column ends the year. Every trouble
@@ -98,7 +98,13 @@ neither proved nor tested.
 - A detail is one of five facts: street, trade, pet, trouble, and the temper of whoever causes it. The
   rest of a letter says nothing about its writer. With all five cut, the whole town acts.
 - An exposed writer never gets to follow the advice, and goes half a year back in the queue to write.
-- The player's own last word is printed and quoted, but nobody acts on it or counts it as a detail.
+- The player's own last word, of up to 140 characters, is printed and quoted, but nobody acts on it or
+  counts it as a detail.
+- A column can't go to press while its last word has the surname of anyone in this year's town, and a
+  line by the box says which must come out. A surname counts in capitals or small letters, wherever no
+  other letter touches it, so "Not a crumb" is refused and "Mind the crumbs" isn't. **Nothing else in a
+  last word is judged:** an address, a misspelt name or "the teacher with the cat" is printed, and
+  exposes nobody. Columns that are already printed stay as they are, names and all.
 - The circulation never falls below zero, and a loss beyond that isn't carried forward.
 - The first year is in the same town for everyone. Each new year has a random town, and replaces the
   old scrapbook.

@@ -133,3 +133,20 @@ test "random clicking never breaks the page" {
   set_time_limit(2m)
   open_tab("/").run_random_steps(120)
 }
+
+// The page wrote this while a last word could still have a name in it.
+const named_in_print = `{"seed":90,"drafts":[{"writer":0,"edits":{"street":"kept","trade":"cut","pet":"cut","trouble":"kept","temper":"kept"},"reply":{"counsel":"bill","manner":"flattery","own_words":"Chin up, Mrs Pargeter."},"is_by_office_boy":false}],"desk":{"is_post_read":false,"edits":{"street":"kept","trade":"kept","pet":"kept","trouble":"kept","temper":"kept"},"own_words":""}}`
+
+test "a saved column keeps the name that was printed in it, through the columns that follow" {
+  reply = "{bill} {flattery} Chin up, Mrs Pargeter."
+  tab = open_saved(named_in_print)
+  expect tab.texts(css(".week, .circulation, [role=alert]")) == ["Week 2 of 52", "528"]
+  expect tab.texts(css(".printed-reply, blockquote")) == List.filled(5, reply)
+
+  tab.click("Next")
+  tab.click(css(".waiting:first-of-type button"))
+  pencil(tab, ["Cut the street", "Cut the pet", "Cut the trouble", "Cut the temper"])
+  print(tab)
+  tab.click("Scrapbook")
+  expect tab.texts(css(".scrap .printed-reply")) == [reply, "{bill} {flattery}"]
+}

@@ -5,7 +5,7 @@ import ./advice { Counsel, Manner, Reply }
 import ./column { Column, Draft }
 import ./details { Edits }
 import ./office_boy { office_boys_draft }
-import ./town { House }
+import ./town { House, surnames_in }
 import ./year { Issue, is_played_out, reopens_as_it_was, replay, weeks_in_year }
 
 // Everyone's first year is in the same town, which opens with a ladder, a lodger and a sister.
@@ -56,10 +56,12 @@ pub fn Game.new(seed: Int = first_seed) -> Game { Game { seed } }
 
 // Does nothing unless that issue is the next, and the draft answers a letter that's waiting. The
 // same person can write two weeks running, so the letter alone wouldn't stop it being printed
-// twice.
+// twice. Nor does it print a townsperson's name. That's judged here and not when a year is
+// replayed, since a saved column stays as it was printed.
 pub fn Game.send_to_press(edit self, issue: Issue, draft: Draft) {
   spec before = replay(old @seed, old @drafts)
-  claim if before.next_issue() == issue and before.postbag.has(draft.writer) {
+  spec is_nameless = surnames_in(draft.reply.own_words, before.town).is_empty()
+  claim if before.next_issue() == issue and before.postbag.has(draft.writer) and is_nameless {
     scrapbook(@seed, @drafts).size == before.columns.size + 1
       and scrapbook(@seed, @drafts)[before.columns.size].draft == draft
       and scrapbook(@seed, @drafts)[before.columns.size].town == before.town
@@ -69,6 +71,7 @@ pub fn Game.send_to_press(edit self, issue: Issue, draft: Draft) {
   }
 
   var played = replay(@seed, @drafts)
+  if not surnames_in(draft.reply.own_words, played.town).is_empty() { return }
   if played.next_issue() != issue or not played.print(draft) { return }
 
   prove played.drafts()[..played.columns.size - 1] == before.drafts()

@@ -99,3 +99,12 @@ test "a column goes to press just when nobody in town is named in its last word"
     expect game.drafts == [draft]
   }
 }
+
+test "the office boy names nobody" (seed: Int) {
+  var game = Game(seed: seed)
+  expect game.take_holiday(Issue { seed, week: 1 }, 53)
+  town = replay(seed, []).town
+  for draft in game.drafts {
+    expect not town.any(person => stands_alone_in(draft.reply.own_words, person.surname))
+  }
+}

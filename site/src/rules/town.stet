@@ -1,5 +1,6 @@
 // The people of Little Tattling, who are made up from a seed.
 import random { Rng }
+import unicode
 import ./facts { Pet, Situation, Street, Temper, Trade, Trouble }
 
 pub const houses_per_street = 10
@@ -42,6 +43,14 @@ const surnames: List<Text> = [
 pub fn Person.name(self) -> Text {
   title = if @situation.trade == :doctor { "Dr" } else { @title.label }
   "{title} {@surname}"
+}
+
+// The townspeople's surnames that are in this text, in either case, with no other letter touching.
+pub fn surnames_in(text: Str, town: Town) -> List<Text> {
+  words = unicode.split_where(text, c => not unicode.is_letter(c))
+  town
+    .map(person => person.surname)
+    .filter(surname => words.any(word => unicode.equals_no_case(word, surname)))
 }
 
 pub fn house_number(house: House) -> Int { house % houses_per_street + 1 }

@@ -12,3 +12,4 @@ legend { margin: 0 }
 .own-words :is(input, small) { font-weight: 400 }
 .own-words small { font-size: .82rem }
 .own-words input::placeholder { color: #8b8171; font-style: italic }
+.names { color: var(--red); font-size: .92rem }

@@ -6,7 +6,8 @@ import ../rules/facts { Situation }
 import ../words/maxims { maxim_on_temper, maxim_on_trouble }
 import ../words/phrases { in_a_list }
 
-pub view Composer(situation: Situation) {
+// `names` are the surnames that have to come out of the last word.
+pub view Composer(situation: Situation, names: [Text]) {
   live seen = experience_of(office.year.columns)
 
   <fieldset>
@@ -41,12 +42,16 @@ pub view Composer(situation: Situation) {
     "A last word of your own"
     <input
       aria-label="A last word of your own"
+      aria-invalid={not names.is_empty()}
       maxlength="140"
       autocomplete="off"
       placeholder="And do sit up straight, dear."
       value={office.desk.own_words}
       on.input={office.set_own_words(value)}
     />
+    <span class="names" role="status">
+      if not names.is_empty() { "The Gazette prints no names. Take out {in_a_list(names)}." }
+    </span>
     <small>"This is optional. It won’t change what anyone does, but you will be quoted."</small>
   </label>
 }

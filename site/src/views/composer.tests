@@ -119,3 +119,14 @@ test "a last word with a townsperson's name in it can't go to press, and stays i
   tab.click("Send to press")
   expect tab.texts(css(".week, .circulation")) == ["Week 2 of 52", "528"]
 }
+
+test "a last word that names nobody in town is printed, and is quoted whole" {
+  words = each("Mind the crumbs.", "Mind the bramble.")
+  tab = open_tab("/")
+  tab.click("Answer Mrs Pargeter")
+  pencil(tab, ["Cut the trade", "Cut the pet"])
+  tab.type("A last word of your own", words)
+  print(tab)
+  expect tab.texts(css(".printed-reply, blockquote")) == List.filled(5, "{bill} {flattery} {words}")
+  expect tab.texts(css(".circulation")) == ["528"]
+}

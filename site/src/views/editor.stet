@@ -3,7 +3,7 @@ import ../office
 import ../rules/details { printed_details }
 import ../rules/forecast { forecast }
 import ../rules/sales { worth_of_details }
-import ../rules/town { House }
+import ../rules/town { House, surnames_in }
 import ../words/letter { letter_from }
 import ./blue_pencil { MarkedLetter }
 import ./clipping { Clipping }
@@ -19,6 +19,7 @@ pub view Editor(house: House) {
   live details = printed_details(@writer.situation, office.desk.edits)
   live foreseen = forecast(office.year.town, house, @details)
   live marks = forecast_marks(house, @foreseen)
+  live names = surnames_in(office.desk.own_words, office.year.town)
 
   action send() {
     skip if running
@@ -60,7 +61,7 @@ pub view Editor(house: House) {
     </aside>
     <section class="sheet step">
       <h2>"2. Compose your reply"</h2>
-      <Composer situation={@writer.situation}/>
+      <Composer situation={@writer.situation} names={@names}/>
     </section>
     <section class="sheet step">
       <h2>"3. Read the proof"</h2>
@@ -70,7 +71,7 @@ pub view Editor(house: House) {
         details={@details}
         reply={office.desk.draft()?.reply}
       />
-      <button class="primary press" disabled={office.desk.draft() is none} on.click={send()}>
+      <button class="primary press" disabled={office.desk.draft() is none or not @names.is_empty()} on.click={send()}>
         "Send to press"
       </button>
     </section>
