@@ -8,6 +8,7 @@ import ../rules/town { House, houses }
 import ../rules/year { replay }
 import ../words/follow_up { follow_up }
 import ../words/letter { letter_from }
+import ../words/remarks { takes_it_for_an_answer }
 import ./playing { bill, flattery, marked, open_after, open_saved, pencil, print }
 import ./scenery { doorstep }
 
@@ -182,4 +183,40 @@ test "each week's sales add up to what the masthead moved by, through a fall and
   }
 
   expect circulations[4] > 0 and circulations[5..7] == [0, 0] and circulations[7] > 0
+}
+
+// The opening of each follow-up, by the name of whoever sent it.
+fn openings(tab: BrowserTab) -> Map<Text, Text> {
+  (names, texts) = (tab.texts(css(".follow-up h3")), tab.texts(css(".follow-up header + p")))
+  Map.of(List.filled_by(names.size, i => i), i => (names[i], texts[i]))
+}
+
+test "a reader whose own letter was passed over takes the column for the answer to it" {
+  tab = open_tab("/")
+  tab.click("Answer Mrs Pargeter")
+  pencil(tab, ["Cut the trade", "Cut the trouble", "Cut the temper"])
+  print(tab)
+
+  opened = openings(tab)
+  expect opened.keys() == ["Mrs Pargeter", "Mr Entwistle", "Mr Applejohn", "Miss Quill"]
+  expect opened.keys().filter(name => takes_it_for_an_answer(opened[name])) == ["Miss Quill"]
+  expect opened["Miss Quill"].ends_with(
+    " After all, I live in Church Walk and I keep a cat. You said:"
+  )
+  expect tab.texts(css(".follow-up header small"))[3] == "Did not write it, and had a brazen sister"
+}
+
+test "two readers whose letters were passed over say so in different words" {
+  tab = open_tab("/")
+  tab.click("Answer Mrs Pargeter")
+  pencil(tab, [
+    "Cut the street", "Cut the trade", "Cut the pet", "Cut the trouble", "Cut the temper",
+  ])
+  print(tab)
+  tab.click("Open 35 more letters")
+
+  opened = openings(tab)
+  expect opened.size == 40 and opened["Miss Quill"] != opened["Miss Thring"]
+  expect opened.keys().filter(name => takes_it_for_an_answer(opened[name]))
+    == ["Miss Quill", "Miss Thring"]
 }
