@@ -4,11 +4,13 @@ import ../rules/column { Draft, publish }
 import ../rules/details { Edits }
 import ../rules/facts { Pet, Situation, Trouble }
 import ../rules/samples { a_year_of_play, all_cut, only_baker, sample_column, sample_town }
+import ../rules/saved_years { office_boy, one_exposure, reopened, two_troubles }
 import ../rules/town { generate }
+import ../rules/year { Year }
 import ./phrases { is_true_of, mentions, troubles_in }
 import ./remarks {
   Reception, closing_cues, manners_in, pet_cues, receptions_in, remark_cues, remarks_in,
-  who_asks_why,
+  takes_it_for_an_answer, who_asks_why,
 }
 import ./stories { counsels_in, stories_ending }
 
@@ -156,4 +158,33 @@ test "a reader's evidence is each printed detail, and is true of them" (seed: In
     expect opening(column, response).contains(" {in_a_list(column.details.map(clause))}. ")
     expect column.details.all(detail => is_true_of(clause(detail), response.person.situation))
   }
+}
+
+// Plays the year again, to see whose letters were waiting when each column was written.
+fn expect_letters_remembered(played: Year) {
+  var year = Year(played.seed)
+  for column in played.columns {
+    var first_sentences = Set<Text>()
+    for response in column.responses() {
+      opened = follow_up(column, response).opening
+      is_passed_over = year.postbag.has(response.house) and response.house != column.draft.writer
+      expect takes_it_for_an_answer(opened) == is_passed_over
+      if not is_passed_over { continue }
+
+      (first, _) = opened.cut('.')
+      expect not first_sentences.has(first)
+      first_sentences.add(first)
+      expect column.details.all(detail => opened.contains(clause(detail)))
+    }
+
+    expect year.print(column.draft)
+  }
+}
+
+test "just those who were passed over that week take a column for their answer" (seed: Int) {
+  expect_letters_remembered(a_year_of_play(seed))
+}
+
+test "they do in a year that was saved by the first version too" {
+  for save in [one_exposure, office_boy, two_troubles] { expect_letters_remembered(reopened(save)) }
 }
