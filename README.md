@@ -25,8 +25,6 @@ It's written in Stet, whose pages are experimental. It has only been tried in Ch
   printing it first is the only way to keep it.
 - **Should saves have a version?** Without one, a change to how towns or postbags are drawn would cut
   saved years short, which the page warns of, or change who acted in them, which it can't tell.
-- **May a reader forget their own letter?** About once a year, someone whose letter was passed over
-  that very week follows up with "I do not remember writing to you", or the like.
 
 ## The rules that it keeps
 
@@ -56,8 +54,9 @@ These are proved, for every town and every way of editing a letter:
   in its last word. Finding the names is only tested, and so is that the office boy uses none.
 - **A new year and a holiday each begin only after a yes.** No question's yes counts if another tab
   changed the game while it was open. That a certain exposure asks first is only tested.
-- Three different people's letters wait each week, until the 52nd column ends the year. Every trouble
-  has some reply that suits it, and advice is remembered as having worked only where it suits.
+- Three different people's letters wait each week, until the 52nd column ends the year, and each column
+  records whose were passed over. Every trouble has some reply that suits it, and advice is remembered
+  as having worked only where it suits.
 
 The proofs stop here:
 
@@ -77,6 +76,9 @@ These are only tested:
   and every follow-up tells of the advice that was given, how it was taken, the outcome and the heir.
   The maxims are read the same way. The tests go by cue words, so they'd miss a rewrite that kept the
   cue and changed the sense. A new sentence needs a new cue.
+- **Nobody forgets the letter that they've just sent.** A mistaken reader whose own letter was passed
+  over that week opens by taking the column for the answer to it, and no other mistaken reader does.
+  Two in one week use different words.
 - **Saved years still open.** Three finished saves from the first version, and twenty more years of
   random play, have to give the same columns as they did then. See `rules/saved_years.tests`.
 - What the page draws: the letters and quotations, the map, the address book, the scrapbook's notes

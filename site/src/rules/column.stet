@@ -20,6 +20,8 @@ pub type Column {
   // The town as it was on the morning that the column came out.
   pub readonly town: Town,
   pub readonly roles: List<Role>,
+  // The people whose letters were waiting that week, and weren't chosen.
+  pub readonly passed_over: List<House>,
 }
   claim @roles.size == town_size
   claim @details == printed_details(@town[@draft.writer].situation, @draft.edits)
@@ -80,13 +82,14 @@ spec fn stays_in_town_if_it_can(roles: [Role], town: Town, from: House) -> Bool 
     }
 }
 
-pub fn publish(week: Int, town: Town, draft: Draft, edit rng: Rng) -> Column {
+pub fn publish(week: Int, town: Town, draft: Draft, edit rng: Rng, passed_over: [House] = []) -> Column {
   claim result.week == week and result.town == town and result.draft == draft
+  claim result.passed_over == passed_over
 
   details = printed_details(town[draft.writer].situation, draft.edits)
   var roles = houses().map(house => first_role(town, draft, details, house))
   pass_troubles_on(edit roles, town, edit rng)
-  Column { week, draft, details, town, roles }
+  Column { week, draft, details, town, roles, passed_over }
 }
 
 fn first_role(town: Town, draft: Draft, details: [Detail], house: House) -> Role {

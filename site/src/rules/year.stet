@@ -129,6 +129,14 @@ pub fn Year.print(edit self, draft: Draft) -> Bool {
       and @columns[old @columns.size].town == old @town
   }
 
+  // The column remembers whose letters were left in the postbag.
+  claim if result {
+    every house: House {
+      @columns[old @columns.size].passed_over.has(house)
+        == ((old @postbag).has(house) and house != draft.writer)
+    }
+  }
+
   // Next week's town is just what that column made of it.
   claim if result {
     every house in 0..town_size {
@@ -153,7 +161,8 @@ pub fn Year.print(edit self, draft: Draft) -> Bool {
   if @is_over() or not @postbag.has(draft.writer) { return false }
 
   var rng = random.stream(@seed, @week())
-  column = publish(@week(), @town, draft, edit rng)
+  passed_over = @postbag.filter(house => house != draft.writer)
+  column = publish(@week(), @town, draft, edit rng, passed_over: passed_over)
   @town = town_after(column, edit rng)
   for response in column.responses() {
     delay = if response.outcome == :exposed { weeks_of_sulking } else { 0 }

@@ -5,7 +5,8 @@ import ../rules/details { Detail }
 import ../rules/facts { Temper }
 import ./phrases { in_a_list, leads, phrase }
 import ./remarks {
-  closings, culprit, departure, disgrace, postscripts, receptions, recognitions, stalemates,
+  acknowledgements, closings, culprit, departure, disgrace, postscripts, receptions, recognitions,
+  stalemates,
 }
 import ./stories { story }
 
@@ -39,7 +40,15 @@ fn turn_among(column: Column, response: Response, is_alike: fn(Response) -> Bool
 fn in_turn(choices: List<Text>, turn: Int) -> Text { choices[turn % choices.size] }
 
 fn opening(column: Column, response: Response) -> Text {
-  recognition = in_turn(recognitions, turn_among(column, response, _ => true))
+  recognition = if column.passed_over.has(response.house) {
+    in_turn(
+      acknowledgements,
+      turn_among(column, response, other => column.passed_over.has(other.house)),
+    )
+  } else {
+    in_turn(recognitions, turn_among(column, response, _ => true))
+  }
+
   facts = in_a_list(column.details.map(clause))
   if response.outcome == :exposed {
     "You told the whole town that {facts}. There is exactly one of me. You then had the face to say:"

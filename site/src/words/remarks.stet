@@ -16,6 +16,15 @@ pub const recognitions: List<Text> = [
   "I had thought that nobody had noticed.",
 ]
 
+// These are for a reader who really did write that week, and whose letter was passed over.
+pub const acknowledgements: List<Text> = [
+  "Thank you for answering my letter so promptly.",
+  "I had hardly posted my letter, and there was your answer.",
+  "You have reworded my letter, but I knew that the answer was for me.",
+  "With so many to choose from, it was good of you to answer my letter.",
+  "I searched the Gazette for the answer to my letter, and there it was.",
+]
+
 pub table culprit(trouble: Trouble) -> Str {
   :lodger              => "my lodger"
   :sister              => "my sister"
