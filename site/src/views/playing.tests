@@ -1,6 +1,7 @@
 // Steps that the page tests share.
 import json
 import test_tabs { BrowserTab, css, open_tab }
+import ../rules/advice { Counsel, Manner }
 import ../rules/game { Game }
 import ../rules/year { Issue, Year, replay }
 
@@ -43,3 +44,15 @@ pub fn take_holiday(tab: BrowserTab, length: Str) {
   tab.click(length)
   tab.click("Go on holiday")
 }
+
+// The letter on the desk: its five marks, then the advice that's chosen, and then the last word.
+pub fn work_shown(tab: BrowserTab) -> List<Text> {
+  marks = tab.texts(css(".marks [aria-pressed=true]")).join(" ")
+  advice = Counsel.all.map(counsel => Text(counsel.sentence)) + Manner.all.map(manner => Text(manner.sentence))
+  [marks] + advice.filter(sentence => tab.is_checked(sentence)) + [tab.value("A last word of your own")]
+}
+
+pub const no_work: List<Text> = ["Keep Keep Keep Keep Keep", ""]
+
+// The writers whose letters the postbag shows as begun.
+pub fn begun(tab: BrowserTab) -> List<Text> { tab.texts(css(".waiting:has(.begun) strong")) }
