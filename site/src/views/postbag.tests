@@ -1,5 +1,5 @@
-import test_tabs { css, open_tab }
-import ./playing { begun, bill, flattery, no_work, pencil, work_shown }
+import test_tabs { BrowserTab, css, open_tab }
+import ./playing { begun, bill, flattery, no_work, open_saved, pencil, take_holiday, work_shown }
 
 with test_tabs
 
@@ -38,4 +38,130 @@ test "each letter keeps its own work when it's put back, and through a reload" {
   pencil(tab, ["Send to press", "Next"])
   expect tab.texts(css(".week, .circulation")) == ["Week 2 of 52", "528"]
   expect tab.count(css(".waiting")) == 3 and begun(tab).is_empty()
+}
+
+const last_word = "A last word of your own"
+
+const cut_everything: List<Str> = [
+  "Cut the street", "Cut the trade", "Cut the pet", "Cut the trouble", "Cut the temper",
+]
+
+// In this town, the first writer writes again in week 2 if every detail of her letter is cut.
+const writes_again = `{"seed":12}`
+
+fn save_in(tab: BrowserTab) -> Text { tab.stored(:local, "aunt-prudence") else panic("no save") }
+
+// Does one kind of work on the letter on the desk, and gives what should then show.
+fn do_work(tab: BrowserTab, kind: Int, writer: Str) -> List<Text> {
+  match kind % 4 {
+    0 => {
+      tab.click("Blur the pet")
+      ["Keep Keep Blur Keep Keep", ""]
+    }
+    1 => {
+      tab.click(bill)
+      [no_work[0], bill, ""]
+    }
+    2 => {
+      tab.click(flattery)
+      [no_work[0], flattery, ""]
+    }
+    else => {
+      tab.type(last_word, "Dear {writer}, ")
+      [no_work[0], "Dear {writer}, "]
+    }
+  }
+}
+
+// Picks up each waiting letter in turn, and gives what's on it.
+fn all_work(tab: BrowserTab) -> List<List<Text>> {
+  tab.texts(css(".waiting strong")).map(writer => {
+    tab.click("Answer {writer}")
+    shown = work_shown(tab)
+    tab.click("Put it back")
+    shown
+  })
+}
+
+test "every kind of work stays with its own letter, in any tab" {
+  set_time_limit(2m)
+  first_kind = each(0..4)
+  tab = open_tab("/")
+  writers = tab.texts(css(".waiting strong"))
+  var expected = List<List<Text>>()
+  for i, writer in writers {
+    tab.click("Answer {writer}")
+    expected.push(do_work(tab, first_kind + i, writer))
+    tab.click("Put it back")
+    expect begun(tab) == writers[..=i]
+  }
+
+  expect all_work(open_tab("/")) == expected
+}
+
+test "a letter that has only been looked at isn't begun" {
+  tab = open_tab("/")
+  pencil(tab, ["Answer Miss Quill", "Put it back"])
+  pencil(tab, ["Answer Miss Thring", "Cut the pet", "Keep the pet", "Put it back"])
+  expect tab.count(css(".waiting")) == 3 and begun(tab).is_empty()
+}
+
+test "the press, a holiday and a new year each clear all three letters" {
+  set_time_limit(2m)
+  way = each("the press", "a holiday", "a new year")
+  tab = open_saved(writes_again)
+  if way == "a new year" {
+    take_holiday(tab, "For 4 weeks")
+    tab.click("Next")
+  }
+
+  writers = tab.texts(css(".waiting strong"))
+  for writer in writers {
+    tab.click("Answer {writer}")
+    tab.type(last_word, "Unsent.")
+    pencil(tab, ["Cut the pet", bill, flattery, "Put it back"])
+  }
+
+  match way {
+    "the press" => {
+      tab.click("Answer {writers[0]}")
+      tab.type(last_word, "Sent.")
+      pencil(tab, cut_everything + ["Send to press", "Next"])
+      expect tab.texts(css(".waiting strong")).has(writers[0])
+    }
+    "a holiday" => pencil(tab, ["For 4 weeks", "Go on holiday", "Next"])
+    else => pencil(tab, ["Scrapbook", "Begin a new year", "Throw it out"])
+  }
+
+  expect begun(tab).is_empty() and all_work(tab) == List.filled(3, no_work)
+  expect not save_in(tab).contains("Unsent.")
+}
+
+// A tab that was frozen misses what other tabs save, and goes on showing the letter that it had.
+test "work in a tab that has fallen behind doesn't land on another letter, or in another week" {
+  set_time_limit(2m)
+  (kind, is_next_week) = (each(0..4), each(false, true))
+  (behind, ahead) = (open_saved(writes_again), open_tab("/", browser: "other"))
+  writers = behind.texts(css(".waiting strong"))
+  behind.click("Answer {writers[0]}")
+  ahead.store(:local, "aunt-prudence", save_in(behind))
+  if is_next_week {
+    pencil(ahead, cut_everything + [bill, flattery, "Send to press", "Next", "Answer {writers[0]}"])
+  } else {
+    pencil(ahead, ["Put it back", "Answer {writers[1]}"])
+  }
+
+  behind.store(:local, "aunt-prudence", save_in(ahead), is_heard: false)
+  _ = do_work(behind, kind, writers[0])
+  expect work_shown(open_tab("/")) == no_work
+}
+
+test "a damaged save that opens in an earlier week doesn't bring a later week's work to it" {
+  tab = open_saved(writes_again)
+  writer = tab.texts(css(".waiting strong"))[0]
+  tab.click("Answer {writer}")
+  pencil(tab, cut_everything + [bill, flattery, "Send to press", "Next", "Answer {writer}", bill])
+
+  damaged = open_saved(save_in(tab).replace(`"drafts":[{"writer":14,`, `"drafts":[{"writer":1,`))
+  expect damaged.texts(css(".week")) == ["Week 1 of 52"] and work_shown(damaged) == no_work
 }
