@@ -10,6 +10,10 @@ next week's post, and the 52 columns fill a scrapbook that says who really acted
 Notebook tab has the scoring and some hints. To skip ahead, take a holiday and leave the column to
 the office boy.
 
+You can put a letter back to compare it with the others. Each keeps its own marks, counsel, manner and
+last word, even through a reload, and the postbag shows which have been begun. Going to press, a
+holiday and a new year each clear all three.
+
     stet run --watch    # serves it at http://127.0.0.1:8080
     stet test           # needs Node 22.15 or later, and Chromium
     stet prove
@@ -19,8 +23,6 @@ It's written in Stet, whose pages are experimental. It has only been tried in Ch
 
 ## Questions for the owner
 
-- **Should "Put it back" keep the reply?** Today it drops the pencil's marks, the advice and the typed
-  last word without asking, even if the same letter is picked up again.
 - **Should a thrown-out scrapbook be recoverable?** Today a new year replaces it for good, and
   printing it first is the only way to keep it.
 - **Should saves have a version?** Without one, a change to how towns or postbags are drawn would cut
@@ -50,6 +52,9 @@ These are proved, for every town and every way of editing a letter:
 - **The scrapbook keeps its columns.** Going to press adds that one column, a holiday adds the office
   boy's up to the week of the return, and both leave the earlier ones as they were. Either does nothing
   if the week or the town has changed since it was asked for. What they save opens as the same year.
+- **Work stays with its letter.** Work on one letter changes no other, in that week or any other, and
+  putting a letter back or picking one up changes none. Going to press and a holiday each leave no work
+  on any letter. That a new year does the same, and that work outlasts a reload, are only tested.
 - **The Gazette prints no names.** The player's column is refused if a townsperson's surname was found
   in its last word. Finding the names is only tested, and so is that the office boy uses none.
 - **A new year and a holiday each begin only after a yes.** No question's yes counts if another tab
@@ -80,7 +85,8 @@ These are only tested:
   over that week opens by taking the column for the answer to it, and no other mistaken reader does.
   Two in one week use different words.
 - **Saved years still open.** Three finished saves from the first version, and twenty more years of
-  random play, have to give the same columns as they did then. See `rules/saved_years.tests`.
+  random play, have to give the same columns as they did then. See `rules/saved_years.tests`. Older
+  saves also keep a name that was printed, and a half-written reply.
 - What the page draws: the letters and quotations, the map, the address book, the scrapbook's notes
   and totals, and the chart. That includes showing no trouble that wasn't confided.
 - The scores and the prizes, and that each week's sales add up to the change in circulation.

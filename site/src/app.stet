@@ -54,7 +54,8 @@ view Desk() {
   } else if office.year.is_over() {
     <YearEnd/>
   } else if office.writer is some(house) {
-    <Editor house={house}/>
+    // If another tab changes the letter, what's being typed here mustn't run on into the new one.
+    <Editor house={house} key={(office.year.week(), house)}/>
   } else {
     <Postbag/>
   }

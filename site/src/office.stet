@@ -3,7 +3,7 @@ import storage
 import ./rules/advice { Counsel, Manner }
 import ./rules/column { Draft }
 import ./rules/details { Topic, Treatment }
-import ./rules/game { Desk, Game }
+import ./rules/game { Game, LetterId, Work }
 import ./rules/town { House }
 import ./rules/year { Issue, replay }
 
@@ -32,28 +32,42 @@ pub live writer = if @desk.writer is some(house) and @year.postbag.has(house) {
   none
 }
 
+// The work on the letter that has been picked up.
+pub live work = if @writer is some(house) { work_on(house) } else { Work {} }
+
+pub fn work_on(house: House) -> Work { @game.work_on(letter_of(house)) }
+
+fn letter_of(house: House) -> LetterId { LetterId { issue: @year.next_issue(), writer: house } }
+
 pub fn go_to(next: Place) { @place = next }
 
 pub fn take_letter(house: House) {
-  @saved.change(game => game.desk = Desk { is_post_read: true, writer: house })
+  @saved.change(game => game.turn_to(house))
   turn_page()
 }
 
-// Clears the desk of everything but this week's letters.
 pub fn open_postbag() {
-  @saved.change(game => game.desk = Desk { is_post_read: true })
+  @saved.change(game => game.turn_to(none))
   turn_page()
 }
 
-pub fn mark(topic: Topic, treatment: Treatment) {
-  @saved.change(game => game.desk.edits.set(topic, treatment))
+pub fn mark(topic: Topic, treatment: Treatment) { revise(work => work.edits.set(topic, treatment)) }
+
+pub fn choose_counsel(counsel: Counsel) { revise(work => work.counsel = counsel) }
+
+pub fn choose_manner(manner: Manner) { revise(work => work.manner = manner) }
+
+pub fn set_own_words(words: Str) { revise(work => work.own_words = words) }
+
+// This changes the letter that this tab shows, even if another tab has since picked up another.
+fn revise(change: pure fn(edit Work)) {
+  letter = letter_of(@writer else return)
+  @saved.change(game => {
+    var revised = game.work_on(letter)
+    change(edit revised)
+    game.set_work(letter, revised)
+  })
 }
-
-pub fn choose_counsel(counsel: Counsel) { @saved.change(game => game.desk.counsel = counsel) }
-
-pub fn choose_manner(manner: Manner) { @saved.change(game => game.desk.manner = manner) }
-
-pub fn set_own_words(words: Str) { @saved.change(game => game.desk.own_words = words) }
 
 pub fn send_to_press(issue: Issue, draft: Draft) {
   @saved.change(game => game.send_to_press(issue, draft))

@@ -82,7 +82,13 @@ spec fn stays_in_town_if_it_can(roles: [Role], town: Town, from: House) -> Bool 
     }
 }
 
-pub fn publish(week: Int, town: Town, draft: Draft, edit rng: Rng, passed_over: [House] = []) -> Column {
+pub fn publish(
+  week: Int,
+  town: Town,
+  draft: Draft,
+  edit rng: Rng,
+  passed_over: [House] = [],
+) -> Column {
   claim result.week == week and result.town == town and result.draft == draft
   claim result.passed_over == passed_over
 

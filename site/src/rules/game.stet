@@ -1,4 +1,5 @@
 // What's saved between visits. The year itself is replayed from this, so a save can't break a rule.
+import format { Flat }
 import json { Json }
 import unicode
 import ./advice { Counsel, Manner, Reply }
@@ -11,21 +12,21 @@ import ./year { Issue, is_played_out, reopens_as_it_was, replay, weeks_in_year }
 // Everyone's first year is in the same town, which opens with a ladder, a lodger and a sister.
 const first_seed = 90
 
-// This week's unfinished work.
-pub data Desk {
-  is_post_read: Bool = false,
-  writer: House? = none,
+// What has been done to one letter so far.
+pub data Work {
   edits: Edits = Edits {},
   counsel: Counsel? = none,
   manner: Manner? = none,
   own_words: Text = "",
 }
 
-// This is none until a letter, a counsel and a manner have all been chosen.
-pub fn Desk.draft(self) -> Draft? {
-  claim (result is none) == (@writer is none or @counsel is none or @manner is none)
+pub fn Work.is_begun(self) -> Bool { self != Work {} }
+
+// This is none until a counsel and a manner have both been chosen.
+pub fn Work.draft(self, writer: House) -> Draft? {
+  claim (result is none) == (@counsel is none or @manner is none)
   claim if result is some(draft) {
-    draft.writer == @writer
+    draft.writer == writer
       and draft.edits == @edits
       and draft.reply.counsel == @counsel
       and draft.reply.manner == @manner
@@ -33,14 +34,29 @@ pub fn Desk.draft(self) -> Draft? {
   }
 
   reply = Reply { counsel: try @counsel, manner: try @manner, own_words: unicode.trim(@own_words) }
-  Draft { writer: try @writer, edits: @edits, reply }
+  Draft { writer, edits: @edits, reply }
 }
 
-// Other files can change the desk, but only the methods here can change what has been printed.
+// The same person can write again, so a letter is known by its issue too.
+pub data LetterId { issue: Issue, writer: House }
+
+// This week's unfinished work.
+pub type Desk {
+  pub readonly is_post_read: Bool = false,
+  // Whose letter has been picked up.
+  pub readonly writer: House? = none,
+  work: Map<LetterId, Work> = Map(),
+  // Older saves have only the work on the letter that's picked up, and have it here.
+  loose_work: Flat<Work> = Flat(Work {}),
+}
+
+pub Desk is Json
+
+// Only the methods here can change the desk, or what has been printed.
 pub type Game {
   pub readonly seed: Int = first_seed,
   pub readonly drafts: List<Draft> = [],
-  pub desk: Desk = Desk {},
+  pub readonly desk: Desk = Desk {},
 }
   // No method loses or changes a column that the scrapbook had, even one that's added later.
   claim every method {
@@ -53,6 +69,37 @@ pub Game is Json
 spec fn scrapbook(seed: Int, drafts: [Draft]) -> [Column] { replay(seed, drafts).columns }
 
 pub fn Game.new(seed: Int = first_seed) -> Game { Game { seed } }
+
+pub fn Game.work_on(self, letter: LetterId) -> Work {
+  // A clean desk has no work on any letter.
+  claim if @desk == Desk {} { result == Work {} }
+
+  if @desk.work.get(letter) is some(work) { return work }
+  if @letter_with_loose_work() == letter { @desk.loose_work.value } else { Work {} }
+}
+
+fn Game.letter_with_loose_work(self) -> LetterId? {
+  if not @desk.loose_work.value.is_begun() { return none }
+  LetterId { issue: replay(@seed, @drafts).next_issue(), writer: try @desk.writer }
+}
+
+pub fn Game.set_work(edit self, letter: LetterId, work: Work) {
+  // It never turns up on another letter, or in another week.
+  claim every other: LetterId {
+    @work_on(other) == if other == letter { work } else { (old self).work_on(other) }
+  }
+
+  @desk.work[letter] = work
+}
+
+// Puts back the letter that was picked up, and picks up this writer's, if there is one.
+pub fn Game.turn_to(edit self, writer: House?) {
+  claim @desk.writer == writer and @desk.is_post_read
+  claim every letter: LetterId { @work_on(letter) == (old self).work_on(letter) }
+
+  if @letter_with_loose_work() is some(letter) { @set_work(letter, @work_on(letter)) }
+  @desk = Desk { is_post_read: true, writer, work: @desk.work }
+}
 
 // Does nothing unless that issue is the next, and the draft answers a letter that's waiting. The
 // same person can write two weeks running, so the letter alone wouldn't stop it being printed

@@ -20,7 +20,7 @@ pub view Composer(situation: Situation, names: [Text]) {
         group="counsel"
         sentence={counsel.sentence}
         worked_on={@seen.troubles_shifted_by(counsel).map(trouble => "{trouble.label}s")}
-        is_chosen={office.desk.counsel == counsel}
+        is_chosen={office.work.counsel == counsel}
         on.choose={office.choose_counsel(counsel)}
       />
     }
@@ -33,7 +33,7 @@ pub view Composer(situation: Situation, names: [Text]) {
         group="manner"
         sentence={manner.sentence}
         worked_on={@seen.tempers_soothed_by(manner).map(temper => "the {temper.name}")}
-        is_chosen={office.desk.manner == manner}
+        is_chosen={office.work.manner == manner}
         on.choose={office.choose_manner(manner)}
       />
     }
@@ -46,7 +46,7 @@ pub view Composer(situation: Situation, names: [Text]) {
       maxlength="140"
       autocomplete="off"
       placeholder="And do sit up straight, dear."
-      value={office.desk.own_words}
+      value={office.work.own_words}
       on.input={office.set_own_words(value)}
     />
     <span class="names" role="status">

@@ -16,16 +16,16 @@ import ./town_map { TownMap, TroubleLegend }
 pub view Editor(house: House) {
   live writer = office.year.town[house]
   live letter = letter_from(@writer, office.year.week())
-  live details = printed_details(@writer.situation, office.desk.edits)
+  live details = printed_details(@writer.situation, office.work.edits)
   live foreseen = forecast(office.year.town, house, @details)
   live marks = forecast_marks(house, @foreseen)
-  live names = surnames_in(office.desk.own_words, office.year.town)
+  live names = surnames_in(office.work.own_words, office.year.town)
 
   action send() {
     skip if running
 
     issue = office.year.next_issue()
-    draft = office.desk.draft() else return
+    draft = office.work.draft(house) else return
     if @foreseen.cover() == :blown {
       is_meant = await question.ask(
         "Expose {@writer.name()}?",
@@ -46,11 +46,11 @@ pub view Editor(house: House) {
         <h2>"1. Take out what would give the writer away"</h2>
         <button class="link" on.click={office.open_postbag()}>"Put it back"</button>
       </header>
-      <MarkedLetter writer={@writer} letter={@letter} edits={office.desk.edits}/>
+      <MarkedLetter writer={@writer} letter={@letter} edits={office.work.edits}/>
       <Outlook town={office.year.town} writer={@writer.name()} forecast={@foreseen}/>
       <p class="worth">
         "Detail sells papers. What’s left is worth "
-        <b>"{worth_of_details(office.desk.edits)} copies"</b>
+        <b>"{worth_of_details(office.work.edits)} copies"</b>
         ", unless it exposes the writer."
       </p>
     </section>
@@ -69,9 +69,13 @@ pub view Editor(house: House) {
         week={office.year.week()}
         letter={@letter}
         details={@details}
-        reply={office.desk.draft()?.reply}
+        reply={office.work.draft(house)?.reply}
       />
-      <button class="primary press" disabled={office.desk.draft() is none or not @names.is_empty()} on.click={send()}>
+      <button
+        class="primary press"
+        disabled={office.work.draft(house) is none or not @names.is_empty()}
+        on.click={send()}
+      >
         "Send to press"
       </button>
     </section>

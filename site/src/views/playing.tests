@@ -48,8 +48,11 @@ pub fn take_holiday(tab: BrowserTab, length: Str) {
 // The letter on the desk: its five marks, then the advice that's chosen, and then the last word.
 pub fn work_shown(tab: BrowserTab) -> List<Text> {
   marks = tab.texts(css(".marks [aria-pressed=true]")).join(" ")
-  advice = Counsel.all.map(counsel => Text(counsel.sentence)) + Manner.all.map(manner => Text(manner.sentence))
-  [marks] + advice.filter(sentence => tab.is_checked(sentence)) + [tab.value("A last word of your own")]
+  advice = Counsel.all.map(counsel => Text(counsel.sentence))
+    + Manner.all.map(manner => Text(manner.sentence))
+  [marks]
+    + advice.filter(sentence => tab.is_checked(sentence))
+    + [tab.value("A last word of your own")]
 }
 
 pub const no_work: List<Text> = ["Keep Keep Keep Keep Keep", ""]

@@ -47,6 +47,7 @@ view WaitingLetter(house: House, writer: Person, week: Int) {
     <footer>
       <Portrait person={writer} mood={-1}/>
       <p><strong>{writer.name()}</strong><small>{about.address(writer, house)}</small></p>
+      if office.work_on(house).is_begun() { <span class="begun">"Begun"</span> }
       <button
         class="primary"
         aria-label="Answer {writer.name()}"

@@ -165,3 +165,28 @@ test "a damaged save that opens in an earlier week doesn't bring a later week's 
   damaged = open_saved(save_in(tab).replace(`"drafts":[{"writer":14,`, `"drafts":[{"writer":1,`))
   expect damaged.texts(css(".week")) == ["Week 1 of 52"] and work_shown(damaged) == no_work
 }
+
+// The page wrote this while the desk held only one letter's work.
+const half_written = `{"seed":90,"drafts":[],"desk":{"is_post_read":true,"writer":0,"edits":{"street":"kept","trade":"kept","pet":"cut","trouble":"kept","temper":"kept"},"counsel":"bill","own_words":"Chin "}}`
+
+test "an older save opens on its half-written reply, which stays with that letter" {
+  set_time_limit(2m)
+  tab = open_saved(half_written)
+  var expected: List<Text> = ["Keep Keep Cut Keep Keep", bill, "Chin "]
+  expect tab.texts(css(".signature strong, [role=alert]")) == ["Mrs Pargeter"]
+  expect work_shown(tab) == expected
+  if each("as it was", "with more work") == "with more work" {
+    tab.click(flattery)
+    expected.insert(2, flattery)
+  }
+
+  tab.click("Put it back")
+  tab.reload()
+  expect begun(tab) == ["Mrs Pargeter"] and all_work(tab) == [no_work, expected, no_work]
+}
+
+test "an older save's work doesn't come back once it has been undone" {
+  tab = open_saved(half_written.replace(`"counsel":"bill","own_words":"Chin "`, `"own_words":""`))
+  pencil(tab, ["Keep the pet", "Put it back", "Answer Mrs Pargeter"])
+  expect work_shown(tab) == no_work
+}

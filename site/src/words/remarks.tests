@@ -95,7 +95,8 @@ pub table pet_cues(pet: Pet) -> List<Str> {
   :hens   => [" hens ", "an egg"]
 }
 
-// Whether a follow-up's first sentence calls the column the answer to a letter that its reader sent.
+// Whether a follow-up's first sentence calls the column the answer to a letter that its reader
+// sent.
 pub fn takes_it_for_an_answer(opening: Str) -> Bool {
   (first, _) = opening.cut('.')
   first.contains("my letter") and first.contains("answer")
