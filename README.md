@@ -58,7 +58,8 @@ These are proved, for every town and every way of editing a letter:
 - **The Gazette prints no names.** The player's column is refused if a townsperson's surname was found
   in its last word. Finding the names is only tested, and so is that the office boy uses none.
 - **A new year and a holiday each begin only after a yes.** No question's yes counts if another tab
-  changed the game while it was open. That a certain exposure asks first is only tested.
+  changed the game while it was open. That a certain exposure asks first, and that no other column
+  does, is only tested.
 - Three different people's letters wait each week, until the 52nd column ends the year, and each column
   records whose were passed over. Every trouble has some reply that suits it, and advice is remembered
   as having worked only where it suits.

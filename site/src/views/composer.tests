@@ -130,3 +130,35 @@ test "a last word that names nobody in town is printed, and is quoted whole" {
   expect tab.texts(css(".printed-reply, blockquote")) == List.filled(5, "{bill} {flattery} {words}")
   expect tab.texts(css(".circulation")) == ["528"]
 }
+
+test "a letter that may expose its writer goes to press without a question" {
+  tab = open_tab("/")
+  tab.click("Answer Miss Quill")
+  expect tab.texts(css(".outlook strong")) == ["Miss Quill may be exposed."]
+  print(tab)
+  expect tab.texts(css("h2")) == ["Everybody knows that it was Miss Quill"]
+  expect tab.texts(css(".week, .circulation")) == ["Week 2 of 52", "475"]
+}
+
+test "the press asks first just when the outlook is certain, and names the writer" {
+  set_time_limit(2m)
+  (writer, marks, outlook) = each(
+    ("Miss Thring", "Cut the street", "will be exposed"),
+    ("Miss Thring", "Blur the trade", "will be exposed"),
+    ("Miss Thring", "Cut the trouble", "will be exposed"),
+    ("Miss Thring", "Cut the temper", "will be exposed"),
+    ("Miss Thring", "Cut the trouble, Cut the temper", "is safe"),
+    ("Mrs Pargeter", "Cut the pet", "will be exposed"),
+    ("Mrs Pargeter", "Cut the trade", "may be exposed"),
+    ("Mrs Pargeter", "Cut the trade, Cut the pet", "is safe"),
+  )
+  tab = open_tab("/")
+  tab.click("Answer {writer}")
+  pencil(tab, marks.split_text(", "))
+  expect tab.texts(css(".outlook strong")) == ["{writer} {outlook}."]
+  print(tab)
+
+  is_certain = outlook == "will be exposed"
+  expect tab.is_visible("Expose {writer}?") == is_certain
+  expect tab.texts(css(".week")) == ["Week {if is_certain { 1 } else { 2 }} of 52"]
+}
