@@ -90,6 +90,7 @@ These are only tested:
   saves also keep a name that was printed, and a half-written reply.
 - What the page draws: the letters and quotations, the map, the address book, the scrapbook's notes
   and totals, and the chart. That includes showing no trouble that wasn't confided.
+- That each question says what its yes will do: who is exposed, or how many columns Cyril writes.
 - The scores and the prizes, and that each week's sales add up to the change in circulation.
 - Whose letters come each week, and what the office boy writes.
 - Saving, including the warning about a damaged save, full storage and a second tab.

@@ -1,5 +1,5 @@
 import test_tabs { BrowserTab, css, open_tab }
-import ./playing { bill, flattery, print, take_holiday }
+import ./playing { bill, flattery, pencil, print, take_holiday }
 
 with test_tabs
 
@@ -69,4 +69,54 @@ test "a yes still counts when another tab has only looked" {
   save = tab.stored(:local, "aunt-prudence")
   tab.click(yes)
   expect tab.stored(:local, "aunt-prudence") != save
+}
+
+// A toast is drawn inside an open dialog, and is no part of its question.
+fn asked(tab: BrowserTab) -> List<Text> {
+  tab.texts(css("dialog :is(h2, p, button):not(.toast *)"))
+}
+
+fn about_a_holiday(columns: Str) -> List<Text> {
+  [
+    "Leave Cyril in charge?",
+    "The office boy will write {columns} in your name. He is fourteen.",
+    "Stay",
+    "Go on holiday",
+  ]
+}
+
+test "a holiday's question says how many columns Cyril will write" {
+  set_time_limit(2m)
+  tab = open_tab("/")
+  tab.click("For the rest of the year")
+  expect asked(tab) == about_a_holiday("52 columns")
+  pencil(tab, ["Stay", "For 4 weeks"])
+  expect asked(tab) == about_a_holiday("4 columns")
+  pencil(tab, ["Go on holiday", "Next", "For the rest of the year"])
+  expect tab.texts(css(".week")) == ["Week 5 of 52"] and asked(tab) == about_a_holiday("48 columns")
+  pencil(tab, ["Go on holiday", "Scrapbook"])
+  expect tab.count(css(".scrap")) == 52
+}
+
+test "a new year's question says that the scrapbook will be thrown out" {
+  tab = open_tab("/")
+  _ = bring_up(tab, :new_year)
+  expect asked(tab) == [
+    "Throw out this scrapbook?",
+    "A new year begins with new townspeople, and this year’s columns can’t be got back.",
+    "Keep it",
+    "Throw it out",
+  ]
+}
+
+test "an exposure's question says who will be exposed" {
+  tab = open_tab("/")
+  pencil(tab, ["Answer Miss Thring", "Cut the street"])
+  print(tab)
+  expect asked(tab) == [
+    "Expose Miss Thring?",
+    "These details fit nobody else, so the whole town will know who wrote.",
+    "Keep editing",
+    "Print it anyway",
+  ]
 }
