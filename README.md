@@ -91,6 +91,7 @@ These are only tested:
 - What the page draws: the letters and quotations, the map, the address book, the scrapbook's notes
   and totals, and the chart. That includes showing no trouble that wasn't confided.
 - That each question says what its yes will do: who is exposed, or how many columns Cyril writes.
+- That a last word may have 140 characters, and is printed whole.
 - The scores and the prizes, and that each week's sales add up to the change in circulation.
 - Whose letters come each week, and what the office boy writes.
 - Saving, including the warning about a damaged save, full storage and a second tab.

@@ -120,12 +120,17 @@ test "a last word with a townsperson's name in it can't go to press, and stays i
   expect tab.texts(css(".week, .circulation")) == ["Week 2 of 52", "528"]
 }
 
+const longest_last_word = "Sit up straight, dear, eat a proper breakfast, air the spare room, and remember that nobody was ever the worse for a brisk walk in the rain."
+
+expect longest_last_word.char_count() == 140
+
 test "a last word that names nobody in town is printed, and is quoted whole" {
-  words = each("Mind the crumbs.", "Mind the bramble.")
+  words = each("Mind the crumbs.", "Mind the bramble.", longest_last_word)
   tab = open_tab("/")
   tab.click("Answer Mrs Pargeter")
   pencil(tab, ["Cut the trade", "Cut the pet"])
   tab.type("A last word of your own", words)
+  expect tab.value("A last word of your own") == words
   print(tab)
   expect tab.texts(css(".printed-reply, blockquote")) == List.filled(5, "{bill} {flattery} {words}")
   expect tab.texts(css(".circulation")) == ["528"]
@@ -161,4 +166,11 @@ test "the press asks first just when the outlook is certain, and names the write
   is_certain = outlook == "will be exposed"
   expect tab.is_visible("Expose {writer}?") == is_certain
   expect tab.texts(css(".week")) == ["Week {if is_certain { 1 } else { 2 }} of 52"]
+}
+
+test "the box takes no more than 140 characters" {
+  tab = open_tab("/")
+  tab.click("Answer Mrs Pargeter")
+  tab.type("A last word of your own", "{longest_last_word}!")
+  expect tab.value("A last word of your own") == longest_last_word
 }
