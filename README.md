@@ -21,13 +21,6 @@ holiday and a new year each clear all three.
 
 It's written in Stet, whose pages are experimental. It has only been tried in Chromium.
 
-## Questions for the owner
-
-- **Should a thrown-out scrapbook be recoverable?** Today a new year replaces it for good, and
-  printing it first is the only way to keep it.
-- **Should saves have a version?** Without one, a change to how towns or postbags are drawn would cut
-  saved years short, which the page warns of, or change who acted in them, which it can't tell.
-
 ## The rules that it keeps
 
 These are proved, for every town and every way of editing a letter:
@@ -118,10 +111,12 @@ neither proved nor tested.
   exposes nobody. Columns that are already printed stay as they are, names and all.
 - The circulation never falls below zero, and a loss beyond that isn't carried forward.
 - The first year is in the same town for everyone. Each new year has a random town, and replaces the
-  old scrapbook.
+  old scrapbook for good. Printing it first is the only way to keep it.
 - The browser saves the seed and the drafts, and the year is replayed from them. A save that can't be
   read gives a fresh year, and one with a draft that can't be printed opens up to that week. Either
   way the page shows a warning, and playing on replaces what couldn't be opened.
+- Saves have no version. So a change to how towns or postbags are drawn would cut saved years short,
+  which the page warns of, or change who acted in them, which it can't tell.
 
 ## The code
 
