@@ -21,6 +21,29 @@ holiday and a new year each clear all three.
 
 It's written in Stet, whose pages are experimental. It has only been tried in Chromium.
 
+## The pending tray
+
+The town remembers. Aunt Prudence's tray is empty in a new year, and every column, Cyril's too,
+changes it in this order:
+
+1. Anyone in it whom the column mends, as its writer or in error, is **settled**, and leaves. Each
+   earns 6 copies on top of the usual.
+2. Anyone in it who passes their trouble on, or is exposed, leaves with no gain or loss.
+3. The two writers who were passed over join it, unless this column ended their trouble. Being passed
+   over changes nothing for someone already there.
+4. Anyone made worse, or landed with a trouble, joins it. If they're already there, this becomes their
+   reason, and their wait starts afresh.
+5. Anyone left who has now waited through four further columns **gives up**, and leaves. Each costs 8
+   copies, even in the week of an exposure.
+
+Those who give up read a neighbour's Gazette, so they act and write as before, and may join again.
+Those still waiting after column 52 cost nothing. Columns that were printed before there was a tray
+put nobody in it, so an older save opens as it was, and its tray fills from its next column.
+
+The tray lies under the letters, and the map marks its houses. As the pencil moves, the page names
+everyone else in it whom the draft would reach. Someone who is landed with a trouble sends a complaint,
+and someone who gives up sends a cancellation. Neither counts as acting on the column.
+
 ## The rules that it keeps
 
 These are proved, for every town and every way of editing a letter:
