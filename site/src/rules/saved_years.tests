@@ -8,6 +8,7 @@ import sha256
 import ./column { Role }
 import ./game { Game }
 import ./samples { a_year_of_play }
+import ./sales { circulation }
 import ./year { Year, replay }
 
 // The first writer is exposed, which decides who writes in the second half of the year.
@@ -18,6 +19,11 @@ pub const office_boy: [u8] = embed "saved_years/office_boy.json"
 
 // The whole town acts every week, until only ladders and admirers are left.
 pub const two_troubles: [u8] = embed "saved_years/two_troubles.json"
+
+// The page wrote these two in the first town, just before it had a pending tray. Cyril wrote every
+// column, and in the shorter one Miss Inchbald's street has been cut.
+pub const four_weeks_away: [u8] = embed "saved_years/four_weeks_away.json"
+pub const a_year_away: [u8] = embed "saved_years/a_year_away.json"
 
 pub fn reopened(save: [u8]) -> Year {
   game = json.try_decode<Game>(save.utf8_lossy()) else panic("the save can't be read")
@@ -65,4 +71,9 @@ test "a finished year that was saved by the first version opens with the same 52
 
 test "twenty more towns play out as they did in the first version" {
   expect fingerprint(List.filled_by(20, seed => a_year_of_play(seed))) == "1834950b683073cf"
+}
+
+test "a year that was saved before there was a tray keeps its circulation" {
+  expect [four_weeks_away, a_year_away].map(save => circulation(reopened(save).columns))
+    == [509, 562]
 }
