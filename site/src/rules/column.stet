@@ -3,9 +3,17 @@ import random { Rng }
 import ./advice { Outcome, Reply, outcome_of }
 import ./details { Detail, Edits, all_fit, printed_details }
 import ./town { House, Person, Town, houses, town_size }
+import ./tray { Tray, empty_tray }
 
 // What the player sends to press.
-pub data Draft { writer: House, edits: Edits, reply: Reply, is_by_office_boy: Bool = false }
+pub data Draft {
+  writer: House,
+  edits: Edits,
+  reply: Reply,
+  is_by_office_boy: Bool = false,
+  // A draft that was saved before there was a pending tray hasn't this, and puts nobody in it.
+  fills_tray: Bool = false,
+}
 
 pub type Role = bystander | took_personally(Outcome) | inherited(from: House)
 
@@ -22,6 +30,8 @@ pub type Column {
   pub readonly roles: List<Role>,
   // The people whose letters were waiting that week, and weren't chosen.
   pub readonly passed_over: List<House>,
+  // The pending tray as it was that morning.
+  pub readonly tray: Tray,
 }
   claim @roles.size == town_size
   claim @details == printed_details(@town[@draft.writer].situation, @draft.edits)
@@ -88,14 +98,15 @@ pub fn publish(
   draft: Draft,
   edit rng: Rng,
   passed_over: [House] = [],
+  tray: Tray = empty_tray(),
 ) -> Column {
   claim result.week == week and result.town == town and result.draft == draft
-  claim result.passed_over == passed_over
+  claim result.passed_over == passed_over and result.tray == tray
 
   details = printed_details(town[draft.writer].situation, draft.edits)
   var roles = houses().map(house => first_role(town, draft, details, house))
   pass_troubles_on(edit roles, town, edit rng)
-  Column { week, draft, details, town, roles, passed_over }
+  Column { week, draft, details, town, roles, passed_over, tray }
 }
 
 fn first_role(town: Town, draft: Draft, details: [Detail], house: House) -> Role {

@@ -31,10 +31,11 @@ pub fn Work.draft(self, writer: House) -> Draft? {
       and draft.reply.counsel == @counsel
       and draft.reply.manner == @manner
       and not draft.is_by_office_boy
+      and draft.fills_tray
   }
 
   reply = Reply { counsel: try @counsel, manner: try @manner, own_words: unicode.trim(@own_words) }
-  Draft { writer, edits: @edits, reply }
+  Draft { writer, edits: @edits, reply, fills_tray: true }
 }
 
 // The same person can write again, so a letter is known by its issue too.

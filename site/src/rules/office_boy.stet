@@ -44,5 +44,5 @@ pub fn office_boys_draft(year: Year) -> Draft? {
     own_words: pick(edit rng, last_words),
   }
 
-  Draft { writer, edits, reply, is_by_office_boy: true }
+  Draft { writer, edits, reply, is_by_office_boy: true, fills_tray: true }
 }

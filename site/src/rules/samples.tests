@@ -69,7 +69,8 @@ pub fn a_year_of_play(seed: Int) -> Year {
     for topic in Topic.all { edits.set(topic, pick(edit rng, Treatment.all)) }
     reply = Reply { counsel: pick(edit rng, Counsel.all), manner: pick(edit rng, Manner.all) }
     writer = pick(edit rng, year.postbag.sorted())
-    if not year.print(Draft { writer, edits, reply }) { panic("a waiting letter was refused") }
+    draft = Draft { writer, edits, reply, fills_tray: true }
+    if not year.print(draft) { panic("a waiting letter was refused") }
   }
 
   year

@@ -3,6 +3,7 @@ import random { Rng }
 import ./aftermath { is_consequence, is_told, town_after }
 import ./column { Column, Draft, publish }
 import ./town { House, Person, Town, generate, houses, town_size }
+import ./tray { Tray, empty_tray, tray_after }
 
 pub const weeks_in_year = 52
 const letters_a_week = 3
@@ -16,6 +17,7 @@ pub type Year {
   pub readonly columns: List<Column> = [],
   // The people whose letters are waiting this week.
   pub readonly postbag: List<House>,
+  pub readonly tray: Tray,
   // For each person who has been heard from, the week in which they went back in the queue.
   queued_in: Map<House, Int>,
 }
@@ -40,7 +42,7 @@ pub fn Year.new(seed: Int) -> Year {
   var rng = random.stream(seed, 0)
   var town: Town = generate(edit rng), queued_in = Map<House, Int>()
   postbag = next_postbag(edit town, edit queued_in, 1, edit rng)
-  Year { seed, town, postbag, queued_in }
+  Year { seed, town, postbag, tray: empty_tray(), queued_in }
 }
 
 // Stops at a draft that can't be printed, which only a damaged save would have.
@@ -162,8 +164,9 @@ pub fn Year.print(edit self, draft: Draft) -> Bool {
 
   var rng = random.stream(@seed, @week())
   passed_over = @postbag.filter(house => house != draft.writer)
-  column = publish(@week(), @town, draft, edit rng, passed_over: passed_over)
+  column = publish(@week(), @town, draft, edit rng, passed_over: passed_over, tray: @tray)
   @town = town_after(column, edit rng)
+  @tray = tray_after(column)
   for response in column.responses() {
     delay = if response.outcome == :exposed { weeks_of_sulking } else { 0 }
     send_to_back_of_queue(edit @queued_in, response.house, column.week + delay)
