@@ -1,6 +1,7 @@
 // How each column moves the Gazette's circulation, which is the player's score.
 import ./column { Column }
 import ./details { Edits, Topic, Treatment }
+import ./tray { leavers }
 
 pub const opening_circulation = 500
 
@@ -11,6 +12,8 @@ pub table Reason | label: Str                    | copies: Int {
   reader_helped  | "Others mended by accident"   | 2
   harmed         | "People left worse off"       | -5
   exposure       | "The writer exposed"          | -25
+  settled        | "Settled from the tray"       | 6
+  gave_up        | "Gave up waiting"             | -8
 }
 
 pub data Entry { key reason: Reason, count: Int }
@@ -28,10 +31,19 @@ pub fn worth_of_details(edits: Edits) -> Int {
 }
 
 pub fn entries(column: Column) -> List<Entry> {
+  all = usual_entries(column) + [
+    Entry { reason: :settled, count: leavers(column, :settled).size },
+    Entry { reason: :gave_up, count: leavers(column, :gave_up).size },
+  ]
+  all.filter(entry => entry.count > 0)
+}
+
+// What the column would earn if nobody were waiting.
+fn usual_entries(column: Column) -> List<Entry> {
   if column.is_writer_exposed() { return [Entry { reason: :exposure, count: 1 }] }
 
   is_writer_helped = column.writers_response().outcome == :mended
-  all = [
+  [
     Entry { reason: :kept, count: count_marks(column.draft.edits, :kept) },
     Entry { reason: :blurred, count: count_marks(column.draft.edits, :blurred) },
     Entry { reason: :writer_helped, count: if is_writer_helped { 1 } else { 0 } },
@@ -41,7 +53,6 @@ pub fn entries(column: Column) -> List<Entry> {
     },
     Entry { reason: :harmed, count: column.harmed_count() },
   ]
-  all.filter(entry => entry.count > 0)
 }
 
 pub fn net_copies(column: Column) -> Int {

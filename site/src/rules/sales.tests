@@ -1,4 +1,7 @@
+import ./game { Game }
 import ./samples { a_year_of_play, only_baker, sample_column }
+import ./tray { Tray }
+import ./year { Issue, replay }
 
 test "details and mended troubles sell copies, and harm loses them" {
   // Mrs Crumb is mended, Mr Spragg is worse off, and so is whoever gets Mr Mudge's lodger.
@@ -43,11 +46,36 @@ fn plain_score(column: Column) -> Int {
   score
 }
 
+// This goes by who was waiting before the column, and who still is.
+fn plain_tray_score(column: Column, after: Tray) -> Int {
+  var score = 0
+  for house, role in column.roles {
+    if column.tray[house] is none or after[house] is not none { continue }
+    score += match role {
+      :took_personally(:mended) => 6
+      :took_personally(:passed_on | :exposed) => 0
+      else => -8
+    }
+  }
+
+  score
+}
+
 test "a year's circulation is what a plain reckoning makes it" (seed: Int) {
-  columns = a_year_of_play(seed).columns
+  year = a_year_of_play(seed)
+  columns = year.columns
   figures = circulations(columns)
   expect figures[0] == 500 and circulation(columns) == figures[52]
   for i, column in columns {
-    expect figures[i + 1] == max(0, figures[i] + plain_score(column))
+    score = plain_score(column) + plain_tray_score(column, columns.get(i + 1)?.tray else year.tray)
+    expect figures[i + 1] == max(0, figures[i] + score)
   }
+}
+
+test "a year's holiday first sells nothing with column 27, and those still waiting cost nothing" {
+  var game = Game()
+  expect game.take_holiday(Issue { seed: 90, week: 1 }, 53)
+  year = replay(game.seed, game.drafts)
+  expect circulations(year.columns).find(0) == 27 and circulation(year.columns) == 9
+  expect year.tray.count(wait => wait is not none) == 14
 }

@@ -2,6 +2,8 @@
 import ../office
 import ../rules/column { Column }
 import ../rules/sales { change_in_circulation, entries, net_copies }
+import ../rules/tray { leavers }
+import ../words/about
 import ../words/headline { headline, signed }
 import ./clipping { PrintedColumn }
 import ./follow_up_letter { FollowUpLetter }
@@ -59,6 +61,10 @@ view Sales(column: Column) {
       <div>
         <dt>
           {entry.reason.label} if entry.count > 1 { " × {entry.count}" }
+          if entry.reason is :settled | :gave_up {
+            who = leavers(column, if entry.reason == :settled { :settled } else { :gave_up })
+            " " <small>"({about.names(column.town, who)})"</small>
+          }
         </dt>
         <dd class.loss={entry.copies() < 0}>{signed(entry.copies())}</dd>
       </div>

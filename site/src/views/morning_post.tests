@@ -9,7 +9,10 @@ import ../rules/year { replay }
 import ../words/follow_up { follow_up }
 import ../words/letter { letter_from }
 import ../words/remarks { takes_it_for_an_answer }
-import ./playing { bill, flattery, marked, open_after, open_saved, pencil, print }
+import ./playing {
+  after_a_month_away, after_the_lodger, aim_at_miss_quill, aim_at_miss_thring, bill, flattery, job,
+  marked, open_after, open_saved, pencil, print, tea,
+}
 import ./scenery { doorstep }
 
 with test_tabs
@@ -219,4 +222,31 @@ test "two readers whose letters were passed over say so in different words" {
   expect opened.size == 40 and opened["Miss Quill"] != opened["Miss Thring"]
   expect opened.keys().filter(name => takes_it_for_an_answer(opened[name]))
     == ["Miss Quill", "Miss Thring"]
+}
+
+test "the sales name whoever was settled, and pay for it on top of the usual" {
+  tab = after_the_lodger()
+  pencil(tab, aim_at_miss_quill)
+  print(tab, counsel: job)
+  expect tab.texts(css("h2")) == ["2 other readers thought it was about them"]
+  expect tab.texts(css(".circulation, .sales dd")) == ["549", "+8", "+10", "+2", "−5", "+6", "+21"]
+  expect tab.texts(css(".sales dt"))[4] == "Settled from the tray (Miss Quill)"
+}
+
+test "one person can be settled at their last chance while another gives up" {
+  tab = after_a_month_away()
+  expect tab.texts(css(".circulation")) == ["509"]
+  pencil(tab, aim_at_miss_thring)
+  print(tab, manner: tea)
+  expect tab.texts(css(".circulation, .sales div:has(small) > *"))
+    == ["525", "Settled from the tray (Miss Thring)", "+6", "Gave up waiting (Mrs Pargeter)", "−8"]
+}
+
+test "those who give up cost copies even in the week of an exposure" {
+  tab = after_a_month_away()
+  tab.click("Answer Miss Inchbald")
+  print(tab)
+  tab.click("Print it anyway")
+  expect tab.texts(css(".circulation, .sales dd")) == ["468", "−25", "−16", "−41"]
+  expect tab.texts(css(".sales dt"))[1] == "Gave up waiting × 2 (Mrs Pargeter and Miss Thring)"
 }

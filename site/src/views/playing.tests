@@ -59,3 +59,37 @@ pub const no_work: List<Text> = ["Keep Keep Keep Keep Keep", ""]
 
 // The writers whose letters the postbag shows as begun.
 pub fn begun(tab: BrowserTab) -> List<Text> { tab.texts(css(".waiting:has(.begun) strong")) }
+
+pub const job = "Find them something useful to do."
+pub const tea = "If they ask why, tell them gently, over tea."
+
+// Week 2 of the first town, with Miss Thring and Miss Quill passed over.
+pub fn after_the_lodger() -> BrowserTab {
+  tab = open_tab("/")
+  pencil(tab, ["Answer Mrs Pargeter", "Cut the trade", "Cut the pet"])
+  print(tab)
+  tab.click("Next")
+  tab
+}
+
+// In that week, these marks reach Miss Quill.
+pub const aim_at_miss_quill: List<Str> = [
+  "Answer Mrs Blenkin", "Cut the street", "Cut the pet", "Cut the temper",
+]
+
+// Week 5 of the first town, which is the last chance for Mrs Pargeter and Miss Thring.
+pub fn after_a_month_away() -> BrowserTab {
+  tab = open_tab("/")
+  take_holiday(tab, "For 4 weeks")
+  tab.click("Next")
+  tab
+}
+
+// In that week, these marks reach Miss Thring.
+pub const aim_at_miss_thring: List<Str> = [
+  "Answer Miss Inchbald",
+  "Cut the street",
+  "Cut the trade",
+  "Cut the trouble",
+  "Blur the pet",
+]

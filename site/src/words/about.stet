@@ -1,10 +1,15 @@
 // Short descriptions of people and outcomes, for captions and notes.
 import ../rules/advice { Outcome }
 import ../rules/facts { Situation }
-import ../rules/town { House, Person, house_number }
+import ../rules/town { House, Person, Town, house_number }
+import ./phrases { in_a_list }
 
 pub fn address(person: Person, house: House) -> Text {
   "{house_number(house)} {person.situation.street.label}"
+}
+
+pub fn names(town: Town, houses: [House]) -> Text {
+  in_a_list(houses.map(house => town[house].name()))
 }
 
 pub fn trade_and_pet(situation: Situation) -> Text {
