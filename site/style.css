@@ -41,7 +41,7 @@ main { padding: 0; outline: none }
 /* Papers lie on the left of the desk, and the map stays in view on the right. */
 .spread { display: grid; grid-template-columns: minmax(0, 1.08fr) minmax(0, 1fr); align-items: start; gap: 1.1rem 1.8rem; padding-top: 1rem }
 .spread > * { grid-column: 1 }
-.spread > aside { grid-area: 1 / 2 / span 3; position: sticky; top: .8rem; justify-self: center; width: 100%; max-width: max(26rem, calc((100vh - 8rem) * 1.08)) }
+.spread > aside { grid-area: 1 / 2 / span 4; position: sticky; top: .8rem; justify-self: center; width: 100%; max-width: max(26rem, calc((100vh - 8rem) * 1.08)) }
 .papers { display: grid; grid-template-columns: minmax(0, 1fr); gap: 1.1rem }
 
 .lead-in { display: grid; gap: .25rem }

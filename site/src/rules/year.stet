@@ -3,7 +3,7 @@ import random { Rng }
 import ./aftermath { is_consequence, is_told, town_after }
 import ./column { Column, Draft, publish }
 import ./town { House, Person, Town, generate, houses, town_size }
-import ./tray { Tray, empty_tray, tray_after }
+import ./tray { Tray, Wait, empty_tray, tray_after }
 
 pub const weeks_in_year = 52
 const letters_a_week = 3
@@ -116,6 +116,19 @@ pub fn Year.next_issue(self) -> Issue {
 }
 
 pub fn Year.is_over(self) -> Bool { @columns.size == weeks_in_year }
+
+// Someone in the tray, as they are this week.
+pub data Pending { key house: House, person: Person, wait: Wait, columns_left: Int }
+
+// Those with the fewest columns left come first, and among them those who were passed over.
+pub fn Year.pending(self) -> List<Pending> {
+  houses()
+    .filter_map(house => {
+      wait = try @tray[house]
+      Pending { house, person: @town[house], wait, columns_left: wait.columns_left(@week()) }
+    })
+    .sorted_by(pending => (pending.columns_left, pending.wait.grievance != :passed_over))
+}
 
 // Returns false, and changes nothing, unless the draft answers a letter that's waiting.
 pub fn Year.print(edit self, draft: Draft) -> Bool {

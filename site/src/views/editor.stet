@@ -10,6 +10,7 @@ import ./clipping { Clipping }
 import ./composer { Composer }
 import ./marks { forecast_marks }
 import ./outlook { Outlook }
+import ./pending_tray { PendingTray }
 import ./question
 import ./town_map { TownMap, TroubleLegend }
 
@@ -54,6 +55,7 @@ pub view Editor(house: House) {
         ", unless it exposes the writer."
       </p>
     </section>
+    <PendingTray/>
     <aside>
       <TownMap town={office.year.town} week={office.year.week()} marks={@marks}>
         <TroubleLegend caption="Gold houses will think the letter is about them. Those with a “?” might."/>

@@ -93,3 +93,8 @@ pub const aim_at_miss_thring: List<Str> = [
   "Cut the trouble",
   "Blur the pet",
 ]
+
+// Each row of the tray, as its name, its reason and the columns left.
+pub fn tray_shown(tab: BrowserTab) -> List<Text> {
+  tab.texts(css("#tray td b, #tray td:nth-child(3)")).chunks(3).map(row => row.join(", "))
+}

@@ -5,3 +5,4 @@ footer { --portrait-size: 2.7rem; display: flex; align-items: center; gap: .7rem
 footer p { display: grid; flex: 1; line-height: 1.2 }
 small { color: var(--faded-ink) }
 .begun { position: absolute; top: -.6rem; right: 1rem; padding: 0 .6rem; background: var(--gold); box-shadow: 0 1px 2px #0005; font-size: .88rem; font-weight: 700; rotate: 2deg }
+.to-tray { justify-self: start; color: var(--cream); font-size: .92rem }

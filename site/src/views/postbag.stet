@@ -7,11 +7,13 @@ import ../words/letter { letter_from }
 import ../words/phrases { phrase }
 import ./holiday { Holiday }
 import ./marks { postbag_marks }
+import ./pending_tray { PendingTray }
 import ./portrait { Portrait }
 import ./town_map { TownMap, TroubleLegend }
 
 pub view Postbag() {
   live marks = postbag_marks(office.year.postbag)
+  live waiting = office.year.pending().size
 
   <div class="spread">
     <div class="papers">
@@ -23,10 +25,16 @@ pub view Postbag() {
             "little, and half the town will think it’s about them, and do exactly as you say."
           </p>
         }
+        if @waiting > 0 {
+          <button class="link to-tray" on.click={Window.scroll_to("tray")}>
+            "{@waiting} waiting in the pending tray, below"
+          </button>
+        }
       </header>
       for house in office.year.postbag {
         <WaitingLetter house={house} writer={office.year.town[house]} week={office.year.week()}/>
       }
+      <PendingTray/>
       <Holiday/>
     </div>
     <aside>

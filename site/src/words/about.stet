@@ -2,6 +2,7 @@
 import ../rules/advice { Outcome }
 import ../rules/facts { Situation }
 import ../rules/town { House, Person, Town, house_number }
+import ../rules/tray { Grievance }
 import ./phrases { in_a_list }
 
 pub fn address(person: Person, house: House) -> Text {
@@ -23,6 +24,15 @@ pub fn trouble_and_temper(situation: Situation) -> Text {
 // A trouble stays out of sight until Aunt Prudence has been told of it.
 pub fn known_trouble(person: Person) -> Text {
   if person.is_trouble_known { trouble_and_temper(person.situation) } else { "not confided" }
+}
+
+// Why the owner of this house is in the tray.
+pub fn grievance(kind: Grievance, town: Town, house: House) -> Text {
+  match kind {
+    :passed_over => "passed over"
+    :made_worse => "made worse"
+    :landed(from) => "landed with {town[from].name()}’s {town[house].situation.trouble.label}"
+  }
 }
 
 pub table spirits(level: Int) -> Str {
