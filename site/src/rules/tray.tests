@@ -85,3 +85,14 @@ test "a year goes just the same without the tray" (seed: Int) {
   expect without.columns.map(column => (column.town, column.roles, column.passed_over))
     == with_tray.columns.map(column => (column.town, column.roles, column.passed_over))
 }
+
+test "a draft is said to reach just the others in the tray who then act on it" (seed: Int) {
+  var year = Year(seed)
+  for column in a_year_of_play(seed).columns {
+    expect year.reached_in_tray(column.draft.writer, column.details).sorted()
+      == column.mistaken_readers()
+        .map(reader => reader.house)
+        .filter(house => year.tray[house] is not none)
+    expect year.print(column.draft)
+  }
+}

@@ -2,6 +2,8 @@
 import random { Rng }
 import ./aftermath { is_consequence, is_told, town_after }
 import ./column { Column, Draft, publish }
+import ./details { Detail }
+import ./forecast { forecast }
 import ./town { House, Person, Town, generate, houses, town_size }
 import ./tray { Tray, Wait, empty_tray, tray_after }
 
@@ -128,6 +130,12 @@ pub fn Year.pending(self) -> List<Pending> {
       Pending { house, person: @town[house], wait, columns_left: wait.columns_left(@week()) }
     })
     .sorted_by(pending => (pending.columns_left, pending.wait.grievance != :passed_over))
+}
+
+// The others in the tray whom a letter with these details would reach, in the tray's order.
+pub fn Year.reached_in_tray(self, writer: House, details: [Detail]) -> List<House> {
+  sure = forecast(@town, writer, details).sure
+  @pending().map(pending => pending.house).filter(house => sure.has(house))
 }
 
 // Returns false, and changes nothing, unless the draft answers a letter that's waiting.

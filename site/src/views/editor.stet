@@ -4,6 +4,7 @@ import ../rules/details { printed_details }
 import ../rules/forecast { forecast }
 import ../rules/sales { worth_of_details }
 import ../rules/town { House, surnames_in }
+import ../words/about
 import ../words/letter { letter_from }
 import ./blue_pencil { MarkedLetter }
 import ./clipping { Clipping }
@@ -20,6 +21,7 @@ pub view Editor(house: House) {
   live details = printed_details(@writer.situation, office.work.edits)
   live foreseen = forecast(office.year.town, house, @details)
   live marks = forecast_marks(house, @foreseen)
+  live reached = office.year.reached_in_tray(house, @details)
   live names = surnames_in(office.work.own_words, office.year.town)
 
   action send() {
@@ -49,6 +51,15 @@ pub view Editor(house: House) {
       </header>
       <MarkedLetter writer={@writer} letter={@letter} edits={office.work.edits}/>
       <Outlook town={office.year.town} writer={@writer.name()} forecast={@foreseen}/>
+      if office.year.pending().any(pending => pending.house != house) {
+        <p class="reach" class.missed={@reached.is_empty()} role="status">
+          if @reached.is_empty() {
+            "This reaches nobody else in the tray."
+          } else {
+            "In the tray, this reaches " <b>{about.names(office.year.town, @reached)}</b> "."
+          }
+        </p>
+      }
       <p class="worth">
         "Detail sells papers. What’s left is worth "
         <b>"{worth_of_details(office.work.edits)} copies"</b>
@@ -57,7 +68,12 @@ pub view Editor(house: House) {
     </section>
     <PendingTray/>
     <aside>
-      <TownMap town={office.year.town} week={office.year.week()} marks={@marks}>
+      <TownMap
+        town={office.year.town}
+        week={office.year.week()}
+        marks={@marks}
+        tray={office.year.tray}
+      >
         <TroubleLegend caption="Gold houses will think the letter is about them. Those with a “?” might."/>
       </TownMap>
     </aside>

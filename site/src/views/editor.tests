@@ -67,7 +67,9 @@ test "later in the year, the map foresees from this week's town, and gives no se
       ("ruled_out", "won’t think it’s about them")
     }
 
-    expect tab.attribute(css("#house-{house}.{mark}"), "aria-label") == "{person.name()} {note}"
+    waits = if year.tray[house] is none { "" } else { " (in the tray)" }
+    expect tab.attribute(css("#house-{house}.{mark}"), "aria-label")
+      == "{person.name()} {note}{waits}"
     expect tab.count(css("#house-{house} [data-trouble]"))
       == if person.is_trouble_known { 1 } else { 0 }
   }

@@ -5,10 +5,11 @@ import ../rules/column { Draft }
 import ../rules/game { Game }
 import ../rules/samples { all_cut }
 import ../rules/saved_years { a_year_away, four_weeks_away }
+import ../rules/town { houses }
 import ../rules/year { replay }
 import ./playing {
   after_a_month_away, after_the_lodger, aim_at_miss_quill, aim_at_miss_thring, begun, bill,
-  flattery, job, open_after, open_saved, pencil, print, take_holiday, tea, tray_shown,
+  flattery, job, marked, open_after, open_saved, pencil, print, take_holiday, tea, tray_shown,
 }
 
 with test_tabs
@@ -172,4 +173,37 @@ test "a tray of thirty comes after the letter on a phone, and takes less than a 
   (letter, tray) =
     (tab.bounding_box(css(".waiting:last-of-type, .signature")), tab.bounding_box(css("#tray")))
   expect letter.y < tray.y and tray.height < 420
+}
+
+test "the map marks the houses of just those who are waiting" {
+  expect open_tab("/", browser: "other").count(css(".plot .envelope")) == 0
+  tab = after_the_lodger()
+  if each("choosing", "marking") == "marking" { tab.click("Answer Mrs Blenkin") }
+  expect marked(tab, "pending:has(.envelope)") == [6, 35] and tab.count(css(".plot .envelope")) == 2
+}
+
+test "the page names whom the draft would reach as the pencil moves, whatever the advice" {
+  tab = after_the_lodger()
+  tab.click("Answer Mrs Blenkin")
+  expect tab.texts(css(".reach")) == ["This reaches nobody else in the tray."]
+  pencil(tab, aim_at_miss_quill[1..])
+  expect tab.texts(css(".reach")) == ["In the tray, this reaches Miss Quill."]
+
+  foreseen = tab.texts(css(".reach, .outlook, #tray"))
+  pencil(tab, [each(job, bill), flattery])
+  expect tab.texts(css(".reach, .outlook, #tray")) == foreseen
+  pencil(tab, ["Cut the trade", "Cut the trouble"])
+  expect tab.texts(css(".reach")) == ["In the tray, this reaches Miss Quill and Miss Thring."]
+}
+
+test "it names all of a full tray, but not a writer who is in it" {
+  set_time_limit(2m)
+  tab = with_a_full_tray()
+  waiting = tab.texts(css("#tray td:first-child b"))
+  writer = tab.texts(css(".waiting strong")).first_where(name => waiting.has(name))
+    else panic("no writer is waiting")
+  tab.click("Answer {writer}")
+  for topic in ["street", "trade", "pet", "trouble", "temper"] { tab.click("Cut the {topic}") }
+  expect tab.texts(css(".reach b"))[0].replace(" and ", ", ")
+    == waiting.filter(name => name != writer).join(", ")
 }

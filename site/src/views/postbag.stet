@@ -38,7 +38,7 @@ pub view Postbag() {
       <Holiday/>
     </div>
     <aside>
-      <TownMap town={office.year.town} week={office.year.week()} marks={@marks}>
+      <TownMap town={office.year.town} week={office.year.week()} marks={@marks} tray={office.year.tray}>
         <TroubleLegend caption="Pins mark the troubles that you know of. Point at a house to see who lives there."/>
       </TownMap>
     </aside>

@@ -5,6 +5,9 @@
 .halo { fill: transparent; transition: fill .3s }
 .plot:is(.inspected, :focus-visible) .halo { stroke: var(--ink); stroke-width: 1.5; stroke-dasharray: 4 3 }
 .pin > path { fill: var(--pin); stroke: #4a3b2e; stroke-width: .9; transition: fill .3s }
+.envelope rect { fill: var(--red); stroke: var(--paper); stroke-width: 1.2 }
+.envelope path { fill: none; stroke: var(--paper); stroke-width: 1.4; stroke-linejoin: round }
+.legend svg { display: inline }
 .pin-symbol { color: var(--on-pin); font-size: 16px }
 .pin-symbol text { fill: currentColor; font-size: 18px; font-weight: 700; text-anchor: middle }
 

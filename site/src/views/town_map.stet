@@ -2,6 +2,7 @@
 import ../rules/advice { Outcome }
 import ../rules/facts { Trouble }
 import ../rules/town { House, Person, Town, houses, houses_per_street }
+import ../rules/tray { Tray, empty_tray }
 import ../words/about
 import ./house { Building }
 import ./marks { Mark, style_of }
@@ -9,9 +10,15 @@ import ./portrait { Portrait }
 import ./scenery { Scenery, doorstep, map_height, map_width }
 import ./symbols { OutcomeIcon, TroubleIcon }
 
-// `marks` has one for each house. The children are the legend, which shows unless a house is being
-// looked at.
-pub view TownMap(town: Town, week: Int, marks: [Mark], children: view()) {
+// `marks` has one for each house, and those in `tray` get an envelope too. The children are the
+// legend, which shows unless a house is being looked at.
+pub view TownMap(
+  town: Town,
+  week: Int,
+  marks: [Mark],
+  tray: Tray = empty_tray(),
+  children: view(),
+) {
   var inspected: House? = none
 
   // The map is one stop for the Tab key, and the arrow keys go from house to house.
@@ -38,6 +45,7 @@ pub view TownMap(town: Town, week: Int, marks: [Mark], children: view()) {
           house={house}
           person={town[house]}
           mark={marks[house]}
+          is_waiting={tray[house] is not none}
           is_inspected={@inspected == house}
           tabindex={if @focused == house { 0 } else { -1 }}
           on.pointerenter={@inspected = house}
@@ -66,20 +74,23 @@ fn neighbour(house: House, key: Str) -> House? {
   }
 }
 
-view Plot(house: House, person: Person, mark: Mark, is_inspected: Bool, ...g) {
+view Plot(house: House, person: Person, mark: Mark, is_waiting: Bool, is_inspected: Bool, ...g) {
   live place = doorstep(house)
+  live label = if mark == :unmarked { person.name() } else { "{person.name()} {mark.note()}" }
 
   <g
     id="house-{house}"
     class="plot {style_of(mark)}"
+    class.pending={is_waiting}
     class.inspected={is_inspected}
     transform="translate({@place.0} {@place.1})"
     role="img"
-    aria-label={if mark == :unmarked { person.name() } else { "{person.name()} {mark.note()}" }}
+    aria-label={if is_waiting { "{@label} (in the tray)" } else { @label }}
     ...
   >
     <rect class="halo" x="-25" y="-58" width="58" height="62" rx="10"/>
     <g class="home"><Building person={person}/></g>
+    if is_waiting { <g transform="translate(-26 -46)"><Envelope/></g> }
     if mark is :responded(outcome) {
       <Pin><OutcomeIcon outcome={outcome}/></Pin>
     } else if person.is_trouble_known and mark != :bystander {
@@ -103,6 +114,10 @@ view Pin(children: view(), ...g) {
   </g>
 }
 
+view Envelope() {
+  <g class="envelope"><rect width="20" height="14" rx="1.5"/><path d="M2 2.5 10 9 18 2.5"/></g>
+}
+
 view PersonCard(house: House, person: Person) {
   <div class="person-card">
     <Portrait person={person} mood={person.spirits}/>
@@ -122,6 +137,9 @@ pub view TroubleLegend(caption: Str) {
     for trouble in Trouble.all {
       <li><TroubleIcon trouble={trouble}/>" {trouble.label}"</li>
     }
+    <li>
+      <svg viewBox="0 0 20 14" width="1.1em" aria-hidden="true"><Envelope/></svg>" in the tray"
+    </li>
   </ul>
 }
 
