@@ -5,7 +5,13 @@ header p, small { color: var(--faded-ink); font-size: .88rem }
 .slips { max-height: min(20rem, 45vh); font-size: .88rem; line-height: 1.25 }
 .lines { display: grid }
 .lines small { font-size: .82rem; font-weight: 400 }
-.slips :is(tr, th, td) { --row-background: var(--paper); background: var(--paper) }
-.slips th { font-size: .82rem }
-.slips td { padding-block: .3rem }
+.slips :global(:is(tr, th, td)) { background: var(--paper) }
+.slips :global(th) { font-size: .82rem }
+
+/* In a table, the name's cell is wide enough for its facts. A phone has cards instead. */
+@media (min-width: 70rem) {
+  .slips :global(td) { min-width: 0; padding-block: .3rem }
+  .slips :global(td:first-child) { width: 45% }
+}
+
 .last { color: var(--red) }

@@ -30,7 +30,11 @@ pub view PendingTray() {
     <header>
       <h2>"The pending tray"</h2>
       <p>
-        if @slips.is_empty() { "Nobody is waiting." } else { "{@slips.size} waiting" }
+        if @slips.is_empty() {
+          "Nobody is waiting."
+        } else {
+          "{@slips.size} waiting, most urgent first"
+        }
       </p>
     </header>
     if not @slips.is_empty() { <Slips slips={@slips}/> }

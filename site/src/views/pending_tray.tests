@@ -69,7 +69,8 @@ test "someone who is mended in the week that they're passed over never joins" {
 
 test "Cyril's columns fill the tray, and someone with two grievances is there for the later" {
   tab = after_a_month_away()
-  expect tab.texts(css("#tray p")) == ["14 waiting"] and tray_shown(tab).size == 14
+  expect tab.texts(css("#tray p")) == ["14 waiting, most urgent first"]
+    and tray_shown(tab).size == 14
   expect tray_shown(tab).filter(row => row.ends_with("1 left")) == tray_shown(tab)[..2]
   expect tray_shown(tab)[..2] == [
     "Mrs Pargeter, passed over on 1 January, 1 left",
