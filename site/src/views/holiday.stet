@@ -13,13 +13,28 @@ action leave_for(weeks: Int) {
   columns = weeks.with_noun("column", "columns")
   is_meant = await question.ask(
     "Leave Cyril in charge?",
-    detail: "The office boy will write {columns} in your name. He is fourteen.",
+    detail: "The office boy will write {columns} in your name. He is fourteen.{left_behind()}",
     accept: "Go on holiday",
     decline: "Stay",
   )
   if is_meant and office.take_holiday(from, from.week + weeks) {
     toasts.show("Cyril wrote {columns}. See the scrapbook for the damage.")
   }
+}
+
+fn left_behind() -> Text {
+  waiting = office.year.pending().size
+  begun = office.year.postbag.count(house => office.work_on(house).is_begun())
+  var warnings = ""
+  if waiting > 0 {
+    warnings += " {waiting.with_noun("person is", "people are")} waiting in the tray."
+  }
+
+  if begun > 0 {
+    warnings += " Your work on {begun.with_noun("begun letter", "begun letters")} will be cleared."
+  }
+
+  warnings
 }
 
 pub view Holiday() {

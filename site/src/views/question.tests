@@ -1,5 +1,5 @@
 import test_tabs { BrowserTab, css, open_tab }
-import ./playing { bill, flattery, pencil, print, take_holiday }
+import ./playing { after_the_lodger, bill, flattery, pencil, print, take_holiday }
 
 with test_tabs
 
@@ -76,10 +76,10 @@ fn asked(tab: BrowserTab) -> List<Text> {
   tab.texts(css("dialog :is(h2, p, button):not(.toast *)"))
 }
 
-fn about_a_holiday(columns: Str) -> List<Text> {
+fn about_a_holiday(columns: Str, warnings: Str = "") -> List<Text> {
   [
     "Leave Cyril in charge?",
-    "The office boy will write {columns} in your name. He is fourteen.",
+    "The office boy will write {columns} in your name. He is fourteen.{warnings}",
     "Stay",
     "Go on holiday",
   ]
@@ -93,9 +93,31 @@ test "a holiday's question says how many columns Cyril will write" {
   pencil(tab, ["Stay", "For 4 weeks"])
   expect asked(tab) == about_a_holiday("4 columns")
   pencil(tab, ["Go on holiday", "Next", "For the rest of the year"])
-  expect tab.texts(css(".week")) == ["Week 5 of 52"] and asked(tab) == about_a_holiday("48 columns")
+  expect tab.texts(css(".week")) == ["Week 5 of 52"]
+  expect asked(tab)
+    == about_a_holiday("48 columns", warnings: " 14 people are waiting in the tray.")
   pencil(tab, ["Go on holiday", "Scrapbook"])
   expect tab.count(css(".scrap")) == 52
+}
+
+test "a holiday's question says how many are waiting, and that begun letters will be cleared" {
+  tab = after_the_lodger()
+  waiting = " 2 people are waiting in the tray."
+  pencil(tab, ["Answer Mrs Blenkin", "Put it back", "For 4 weeks"])
+  expect asked(tab) == about_a_holiday("4 columns", warnings: waiting)
+  pencil(tab, ["Stay", "Answer Mrs Blenkin", bill, "Put it back", "For 4 weeks"])
+  expect asked(tab) == about_a_holiday(
+    "4 columns",
+    warnings: "{waiting} Your work on 1 begun letter will be cleared.",
+  )
+}
+
+test "it warns of begun letters when nobody is waiting too" {
+  tab = open_tab("/")
+  for name in ["Miss Quill", "Miss Thring"] { pencil(tab, ["Answer {name}", bill, "Put it back"]) }
+  tab.click("For 4 weeks")
+  expect asked(tab)
+    == about_a_holiday("4 columns", warnings: " Your work on 2 begun letters will be cleared.")
 }
 
 test "a new year's question says that the scrapbook will be thrown out" {
