@@ -250,3 +250,14 @@ test "those who give up cost copies even in the week of an exposure" {
   expect tab.texts(css(".circulation, .sales dd")) == ["468", "−25", "−16", "−41"]
   expect tab.texts(css(".sales dt"))[1] == "Gave up waiting × 2 (Mrs Pargeter and Miss Thring)"
 }
+
+test "a reader who has waited in the tray takes the column for their answer, come at last" {
+  tab = after_the_lodger()
+  pencil(tab, aim_at_miss_quill)
+  print(tab, counsel: job)
+  opened = openings(tab)
+  expect opened.keys().filter(name => takes_it_for_an_answer(opened[name])) == ["Miss Quill"]
+  expect opened["Miss Quill"].starts_with(
+    "Thank you for getting round at last to an answer to my letter of 1 January. After all, "
+  )
+}

@@ -3,10 +3,12 @@ import ../rules/advice { Manner }
 import ../rules/column { Column, Response }
 import ../rules/details { Detail }
 import ../rules/facts { Temper }
+import ../rules/town { House }
+import ./calendar { date_of }
 import ./phrases { in_a_list, leads, phrase }
 import ./remarks {
-  acknowledgements, closings, culprit, departure, disgrace, postscripts, receptions, recognitions,
-  stalemates,
+  acknowledgements, belated_thanks, closings, culprit, departure, disgrace, postscripts, receptions,
+  recognitions, second_letter, stalemates,
 }
 import ./stories { story }
 
@@ -40,7 +42,28 @@ fn turn_among(column: Column, response: Response, is_alike: fn(Response) -> Bool
 fn in_turn(choices: List<Text>, turn: Int) -> Text { choices[turn % choices.size] }
 
 fn opening(column: Column, response: Response) -> Text {
-  recognition = if column.passed_over.has(response.house) {
+  facts = in_a_list(column.details.map(clause))
+  if response.outcome == :exposed {
+    "You told the whole town that {facts}. There is exactly one of me. You then had the face to say:"
+  } else if response.house == column.draft.writer {
+    "Thank you for printing my letter. Nobody has guessed that it was mine. You told me:"
+  } else if column.details.is_empty() {
+    "{recognition(column, response)} There was not a word that did not apply to me. You said:"
+  } else {
+    "{recognition(column, response)} After all, {facts}. You said:"
+  }
+}
+
+// How a mistaken reader accounts for being in the paper.
+fn recognition(column: Column, response: Response) -> Text {
+  has_just_written = column.passed_over.has(response.house)
+  if unanswered_since(column, response.house) is some(week) {
+    thanks = in_turn(
+      belated_thanks(date_of(week)),
+      turn_among(column, response, other => unanswered_since(column, other.house) is not none),
+    )
+    if has_just_written { "{thanks} {second_letter}" } else { thanks }
+  } else if has_just_written {
     in_turn(
       acknowledgements,
       turn_among(column, response, other => column.passed_over.has(other.house)),
@@ -48,16 +71,14 @@ fn opening(column: Column, response: Response) -> Text {
   } else {
     in_turn(recognitions, turn_among(column, response, _ => true))
   }
+}
 
-  facts = in_a_list(column.details.map(clause))
-  if response.outcome == :exposed {
-    "You told the whole town that {facts}. There is exactly one of me. You then had the face to say:"
-  } else if response.house == column.draft.writer {
-    "Thank you for printing my letter. Nobody has guessed that it was mine. You told me:"
-  } else if column.details.is_empty() {
-    "{recognition} There was not a word that did not apply to me. You said:"
+fn unanswered_since(column: Column, house: House) -> Int? {
+  wait = try column.tray[house]
+  if wait.grievance == :passed_over and house != column.draft.writer {
+    some(wait.since)
   } else {
-    "{recognition} After all, {facts}. You said:"
+    none
   }
 }
 

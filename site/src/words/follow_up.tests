@@ -160,7 +160,8 @@ test "a reader's evidence is each printed detail, and is true of them" (seed: In
   }
 }
 
-// Plays the year again, to see whose letters were waiting when each column was written.
+// Plays the year again, to see whose letters were waiting, in the postbag or in the tray, when each
+// column was written.
 fn expect_letters_remembered(played: Year) {
   var year = Year(played.seed)
   for column in played.columns {
@@ -168,8 +169,17 @@ fn expect_letters_remembered(played: Year) {
     for response in column.responses() {
       opened = follow_up(column, response).opening
       is_passed_over = year.postbag.has(response.house) and response.house != column.draft.writer
-      expect takes_it_for_an_answer(opened) == is_passed_over
-      if not is_passed_over { continue }
+      wait = year.tray[response.house]
+      is_overdue = wait?.grievance == :passed_over and response.house != column.draft.writer
+      expect takes_it_for_an_answer(opened) == (is_passed_over or is_overdue)
+      expect opened.contains(" at last") == is_overdue
+      expect opened.contains("I have just posted") == (is_passed_over and is_overdue)
+      if not is_passed_over and not is_overdue { continue }
+
+      if is_overdue and wait is some(waited) {
+        expect year.columns[waited.since - 1].passed_over.has(response.house)
+        expect opened.contains("my letter of {date_of(waited.since)}")
+      }
 
       (first, _) = opened.cut('.')
       expect not first_sentences.has(first)
@@ -181,7 +191,7 @@ fn expect_letters_remembered(played: Year) {
   }
 }
 
-test "just those who were passed over that week take a column for their answer" (seed: Int) {
+test "just those with an unanswered letter take a column for their answer" (seed: Int) {
   expect_letters_remembered(a_year_of_play(seed))
 }
 

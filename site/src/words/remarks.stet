@@ -25,6 +25,23 @@ pub const acknowledgements: List<Text> = [
   "I searched the Gazette for the answer to my letter, and there it was.",
 ]
 
+// These are for a reader who is in the tray for being passed over. Eight can be there at once.
+pub fn belated_thanks(date: Str) -> List<Text> {
+  [
+    "So here at last is the answer to my letter of {date}.",
+    "I had quite given up my letter of {date} for lost, and at last you answer it.",
+    "Thank you for getting round at last to an answer to my letter of {date}.",
+    "I have run for the Gazette every Friday, and my letter of {date} has its answer at last.",
+    "I blame the post, and not you, that the answer to my letter of {date} has come at last and not at first.",
+    "They told me that you would never answer my letter of {date}, and at last I can look them in the eye.",
+    "You have evidently given my letter of {date} much thought, to answer it at last.",
+    "An answer to my letter of {date} at last, and I had only just stopped sulking.",
+  ]
+}
+
+// One of them may have been passed over again that very week.
+pub const second_letter = "It will do for the one that I have just posted, too."
+
 pub table culprit(trouble: Trouble) -> Str {
   :lodger              => "my lodger"
   :sister              => "my sister"
