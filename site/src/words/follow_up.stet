@@ -8,7 +8,7 @@ import ./calendar { date_of }
 import ./phrases { in_a_list, leads, phrase }
 import ./remarks {
   acknowledgements, belated_thanks, closings, culprit, departure, disgrace, postscripts, receptions,
-  recognitions, second_letter, stalemates,
+  recognitions, second_letter, stalemates, thanks_for_printing,
 }
 import ./stories { story }
 
@@ -46,7 +46,7 @@ fn opening(column: Column, response: Response) -> Text {
   if response.outcome == :exposed {
     "You told the whole town that {facts}. There is exactly one of me. You then had the face to say:"
   } else if response.house == column.draft.writer {
-    "Thank you for printing my letter. Nobody has guessed that it was mine. You told me:"
+    in_turn(thanks_for_printing, column.week)
   } else if column.details.is_empty() {
     "{recognition(column, response)} There was not a word that did not apply to me. You said:"
   } else {

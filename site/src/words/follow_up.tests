@@ -10,7 +10,7 @@ import ../rules/year { Year }
 import ./phrases { is_true_of, mentions, troubles_in }
 import ./remarks {
   Reception, closing_cues, manners_in, pet_cues, receptions_in, remark_cues, remarks_in,
-  takes_it_for_an_answer, who_asks_why,
+  takes_it_for_an_answer, unsuspected_cues, who_asks_why,
 }
 import ./stories { counsels_in, stories_ending }
 
@@ -68,6 +68,16 @@ test "two readers in the same plight tell it differently" {
   expect first.report != second.report and first.postscript != second.postscript
 }
 
+test "an unexposed writer opens differently in each of seven weeks running" {
+  draft = Draft { writer: 0, edits: only_baker, reply: Reply { counsel: :bill, manner: :tea } }
+  var rng = random.new(1), opened = Set<Text>()
+  for week in 1..=7 {
+    opened.add(letters(publish(week, sample_town(), draft, edit rng))[0].opening)
+  }
+
+  expect opened.size == 7
+}
+
 // Reads a follow-up, and expects each thing that it says to be what happened.
 fn expect_true_account(column: Column, response: Response) {
   letter = follow_up(column, response)
@@ -75,7 +85,7 @@ fn expect_true_account(column: Column, response: Response) {
   expect (counsels_in(letter.quotation), manners_in(letter.quotation))
     == ([reply.counsel], [reply.manner])
   expect letter.opening.contains("exactly one of me") == (outcome == :exposed)
-  expect letter.opening.contains("printing my letter")
+  expect mentions(letter.opening, unsuspected_cues)
     == (response.house == column.draft.writer and outcome != :exposed)
   expect Outcome.all.filter(other => mentions(letter.closing, closing_cues(other))) == [outcome]
   expect Pet.all.filter(pet => mentions(letter.postscript, pet_cues(pet))) == [situation.pet]

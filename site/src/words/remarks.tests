@@ -101,3 +101,9 @@ pub fn takes_it_for_an_answer(opening: Str) -> Bool {
   (first, _) = opening.cut('.')
   first.contains("my letter") and first.contains("answer")
 }
+
+// Each of these says that the letter in print was the speaker's own, and that nobody knows it.
+pub const unsuspected_cues: List<Str> = [
+  "Nobody has guessed", "tutted with the rest", "see myself in print", "could not imagine",
+  "am not suspected", "under a false name", "hold the stakes",
+]
