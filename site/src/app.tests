@@ -13,7 +13,8 @@ test "a whole year can be played by hand, and every follow-up quotes its own col
     pencil(tab, ["Cut the street", "Cut the pet", "Cut the trouble", "Cut the temper"])
     tab.type("A last word of your own", "Week {week}.")
     print(tab)
-    expect tab.texts(css("blockquote")) == List.filled(5, "{bill} {flattery} Week {week}.")
+    expect tab.texts(css("blockquote"))
+      == List.filled(5 + tab.count(css(".complaint")), "{bill} {flattery} Week {week}.")
     tab.click("Next")
   }
 

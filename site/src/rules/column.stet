@@ -216,6 +216,16 @@ pub fn Column.responses(self) -> List<Response> {
   [@writers_response()] + @mistaken_readers()
 }
 
+// Someone who was landed with the trouble of the house `from`.
+pub data Heir { key house: House, from: House }
+
+pub fn Column.heirs(self) -> List<Heir> {
+  houses().filter_map(house => {
+    :inherited(from) = @roles[house] else return none
+    some(Heir { house, from })
+  })
+}
+
 pub fn Column.is_writer_exposed(self) -> Bool {
   @roles[@draft.writer] == :took_personally(:exposed)
 }

@@ -1,6 +1,6 @@
-.follow-up { display: grid; gap: .45rem; font-size: .97rem; line-height: 1.38; animation: arrive .45s both }
-.follow-up:nth-of-type(3n) { background: #eef3f7 }
-.follow-up:nth-of-type(3n + 2) { background: #fbeeea }
+article { display: grid; gap: .45rem; font-size: .97rem; line-height: 1.38; animation: arrive .45s both }
+article:nth-of-type(3n) { background: #eef3f7 }
+article:nth-of-type(3n + 2) { background: #fbeeea }
 header { display: flex; align-items: center; gap: .7rem; line-height: 1.2 }
 header div { flex: 1 }
 h3 { font-size: 1.05rem; font-weight: 700 }

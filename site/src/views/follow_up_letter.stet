@@ -1,7 +1,9 @@
-// A letter from someone who took a column personally.
+// The letters that a column brings.
 import ../rules/advice { Outcome }
-import ../rules/column { Column, Response }
+import ../rules/column { Column, Heir, Response }
+import ../rules/town { town_size }
 import ../words/about
+import ../words/complaint { complaint }
 import ../words/follow_up { follow_up }
 import ./portrait { Portrait }
 
@@ -11,7 +13,22 @@ pub table mood_after(outcome: Outcome) -> Int {
   :worsened or :exposed    => -1
 }
 
-pub view FollowUpLetter(column: Column, response: Response) {
+// This draws no more than `most` letters of each kind.
+pub view Replies(column: Column, most: Int = town_size) {
+  for i, response in column.responses() {
+    if i < most { <FollowUpLetter column={column} response={response}/> }
+  }
+  for i, heir in column.heirs() {
+    if i < most { <ComplaintLetter column={column} heir={heir}/> }
+  }
+}
+
+// How many letters `Replies` leaves out.
+pub fn unopened(column: Column, most: Int) -> Int {
+  [column.responses().size, column.heirs().size].sum(size => max(0, size - most))
+}
+
+view FollowUpLetter(column: Column, response: Response) {
   live letter = follow_up(column, response)
   live part = if response.house == column.draft.writer {
     "Really wrote it"
@@ -35,5 +52,23 @@ pub view FollowUpLetter(column: Column, response: Response) {
       <small>"P.S. {@letter.postscript}"</small>
       <p class="closing">"{@letter.closing}, {response.person.name()}"</p>
     </footer>
+  </article>
+}
+
+view ComplaintLetter(column: Column, heir: Heir) {
+  live letter = complaint(column, heir)
+  live person = column.town[heir.house]
+  live passed = about.trouble_and_temper(column.town[heir.from].situation)
+
+  <article class="sheet complaint">
+    <header>
+      <Portrait person={@person} mood={-1}/>
+      <div><h3>{@person.name()}</h3><small>"Did not act, and now has {@passed}"</small></div>
+      <span class="stamp outcome passed_on">"complaint"</span>
+    </header>
+    <p>{@letter.opening}</p>
+    <blockquote>{@letter.quotation}</blockquote>
+    <p>{@letter.report}</p>
+    <footer><p class="closing">"{@letter.closing}, {@person.name()}"</p></footer>
   </article>
 }

@@ -2,20 +2,22 @@
 import ../office
 import ../rules/column { Column }
 import ../rules/sales { change_in_circulation, entries, net_copies }
+import ../rules/town { town_size }
 import ../rules/tray { leavers }
 import ../words/about
 import ../words/headline { headline, signed }
 import ./clipping { PrintedColumn }
-import ./follow_up_letter { FollowUpLetter }
+import ./follow_up_letter { Replies, unopened }
 import ./marks { column_marks }
 import ./town_map { OutcomeLegend, TownMap }
 
+// This many letters of each kind are open to begin with.
 const opened_at_first = 5
 
 pub view MorningPost(column: Column) {
   var is_all_open = false
-  live responses = column.responses()
-  live opened = if @is_all_open { @responses.size } else { min(opened_at_first, @responses.size) }
+  live opened = if @is_all_open { town_size } else { opened_at_first }
+  live more = unopened(column, @opened)
 
   <div class="spread">
     <div class="papers">
@@ -33,12 +35,10 @@ pub view MorningPost(column: Column) {
       </TownMap>
     </aside>
     <div class="papers">
-      for response in @responses[..@opened] {
-        <FollowUpLetter column={column} response={response}/>
-      }
-      if @opened < @responses.size {
+      <Replies column={column} most={@opened}/>
+      if @more > 0 {
         <button class="quiet" on.click={@is_all_open = true}>
-          "Open {(@responses.size - @opened).with_noun("more letter", "more letters")}"
+          "Open {@more.with_noun("more letter", "more letters")}"
         </button>
       }
       <button class="onward" on.click={office.open_postbag()}>

@@ -261,3 +261,25 @@ test "a reader who has waited in the tray takes the column for their answer, com
     "Thank you for getting round at last to an answer to my letter of 1 January. After all, "
   )
 }
+
+test "someone landed with a trouble complains, in the post and the scrapbook, but hasn't acted" {
+  tab = after_the_lodger()
+  pencil(tab, aim_at_miss_quill)
+  tab.type("A last word of your own", "<i>Do</i> try.")
+  print(tab, counsel: job)
+  expect tab.count(css(".follow-up")) == 3
+  expect tab.texts(css(".follow-up:has(.passed_on) header :is(h3, small)"))
+    == ["Mr Gammage", "Did not write it, and had a forgetful sister"]
+  if each("post", "scrapbook") == "scrapbook" {
+    pencil(tab, ["Scrapbook", "Read the replies to week 2"])
+  }
+
+  expect tab.texts(css(".complaint :is(h3, small, p)")) == [
+    "Miss Bellwether",
+    "Did not act, and now has a forgetful sister",
+    "I had always thought your column harmless, until Mr Gammage acted on these words:",
+    "Thanks to Mr Gammage, I now have a sister in command of my house. She has moved the piano.",
+    "Yours under protest, Miss Bellwether",
+  ]
+  expect tab.texts(css(".complaint blockquote")) == ["{job} {flattery} <i>Do</i> try."]
+}

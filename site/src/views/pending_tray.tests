@@ -5,7 +5,6 @@ import ../rules/column { Draft }
 import ../rules/game { Game }
 import ../rules/samples { all_cut }
 import ../rules/saved_years { a_year_away, four_weeks_away }
-import ../rules/town { houses }
 import ../rules/year { replay }
 import ./playing {
   after_a_month_away, after_the_lodger, aim_at_miss_quill, aim_at_miss_thring, begun, bill,

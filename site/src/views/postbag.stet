@@ -38,7 +38,12 @@ pub view Postbag() {
       <Holiday/>
     </div>
     <aside>
-      <TownMap town={office.year.town} week={office.year.week()} marks={@marks} tray={office.year.tray}>
+      <TownMap
+        town={office.year.town}
+        week={office.year.week()}
+        marks={@marks}
+        tray={office.year.tray}
+      >
         <TroubleLegend caption="Pins mark the troubles that you know of. Point at a house to see who lives there."/>
       </TownMap>
     </aside>

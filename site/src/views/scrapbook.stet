@@ -5,7 +5,7 @@ import ../rules/column { Column }
 import ../rules/review { columns_touching, totals_of }
 import ../rules/town { House, houses }
 import ../words/calendar { date_of }
-import ./follow_up_letter { FollowUpLetter }
+import ./follow_up_letter { Replies }
 import ./new_year { NewYearButton }
 import ./scrap { Scrap }
 
@@ -80,7 +80,7 @@ view Bundle(column: Column, on.close) {
         <h2 id="bundle-title">"Replies to the column of {date_of(column.week)}"</h2>
         <button class="quiet" on.click={on.close()}>"Close"</button>
       </header>
-      for response in column.responses() { <FollowUpLetter column={column} response={response}/> }
+      <Replies column={column}/>
     </div>
   </dialog.Dialog>
 }

@@ -39,7 +39,7 @@ fn turn_among(column: Column, response: Response, is_alike: fn(Response) -> Bool
   column.week + column.responses().count(other => other.house < response.house and is_alike(other))
 }
 
-fn in_turn(choices: List<Text>, turn: Int) -> Text { choices[turn % choices.size] }
+pub fn in_turn(choices: List<Text>, turn: Int) -> Text { choices[turn % choices.size] }
 
 fn opening(column: Column, response: Response) -> Text {
   facts = in_a_list(column.details.map(clause))
