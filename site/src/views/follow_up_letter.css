@@ -6,6 +6,7 @@ header div { flex: 1 }
 h3 { font-size: 1.05rem; font-weight: 700 }
 small { color: var(--faded-ink); font-size: .84rem }
 .stamp { flex: none; padding: .15rem .45rem; border: 3px double; color: var(--tone); font: 700 .78rem var(--typewriter); letter-spacing: .06em; text-transform: uppercase; rotate: 5deg }
+.cancellation { --tone: var(--ink) }
 
 /* The reader has cut the advice out of the paper and pasted it in. */
 blockquote { justify-self: start; margin: .1rem 0 .1rem .8rem; padding: .3rem .7rem; border: 0; background: var(--newsprint); box-shadow: 0 1px 2px #0004; color: inherit; font-size: .9rem; font-weight: 700; white-space: pre-wrap; rotate: -.6deg }

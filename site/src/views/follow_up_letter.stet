@@ -1,8 +1,10 @@
 // The letters that a column brings.
 import ../rules/advice { Outcome }
 import ../rules/column { Column, Heir, Response }
-import ../rules/town { town_size }
+import ../rules/town { House, town_size }
+import ../rules/tray { leavers }
 import ../words/about
+import ../words/cancellation { cancellation }
 import ../words/complaint { complaint }
 import ../words/follow_up { follow_up }
 import ./portrait { Portrait }
@@ -21,11 +23,14 @@ pub view Replies(column: Column, most: Int = town_size) {
   for i, heir in column.heirs() {
     if i < most { <ComplaintLetter column={column} heir={heir}/> }
   }
+  for i, house in leavers(column, :gave_up) key house {
+    if i < most { <CancellationLetter column={column} house={house}/> }
+  }
 }
 
 // How many letters `Replies` leaves out.
 pub fn unopened(column: Column, most: Int) -> Int {
-  [column.responses().size, column.heirs().size].sum(size => max(0, size - most))
+  [column.responses().size, column.heirs().size, leavers(column, :gave_up).size].sum(size => max(0, size - most))
 }
 
 view FollowUpLetter(column: Column, response: Response) {
@@ -69,6 +74,21 @@ view ComplaintLetter(column: Column, heir: Heir) {
     <p>{@letter.opening}</p>
     <blockquote>{@letter.quotation}</blockquote>
     <p>{@letter.report}</p>
+    <footer><p class="closing">"{@letter.closing}, {@person.name()}"</p></footer>
+  </article>
+}
+
+view CancellationLetter(column: Column, house: House) {
+  live letter = cancellation(column, house)
+  live person = column.town[house]
+
+  <article class="sheet cancellation">
+    <header>
+      <Portrait person={@person} mood={-1}/>
+      <div><h3>{@person.name()}</h3><small>"Gave up waiting"</small></div>
+      <span class="stamp">"cancelled"</span>
+    </header>
+    <p>"{@letter.reason} {@letter.notice}"</p>
     <footer><p class="closing">"{@letter.closing}, {@person.name()}"</p></footer>
   </article>
 }

@@ -2,6 +2,7 @@ import json
 import test_tabs { BrowserTab, css, open_tab }
 import ../rules/advice { Outcome, Reply }
 import ../rules/column { Draft }
+import ../rules/details { Edits }
 import ../rules/game { Game }
 import ../rules/samples { all_cut }
 import ../rules/town { House, houses }
@@ -282,4 +283,38 @@ test "someone landed with a trouble complains, in the post and the scrapbook, bu
     "Yours under protest, Miss Bellwether",
   ]
   expect tab.texts(css(".complaint blockquote")) == ["{job} {flattery} <i>Do</i> try."]
+}
+
+test "someone who gives up cancels, in the post and the scrapbook, but hasn't acted" {
+  tab = after_a_month_away()
+  pencil(tab, aim_at_miss_thring)
+  print(tab, manner: tea)
+  if each("post", "scrapbook") == "scrapbook" {
+    pencil(tab, ["Scrapbook", "Read the replies to week 5"])
+  }
+
+  expect tab.texts(css(".cancellation :is(h3, p)")) == [
+    "Mrs Pargeter",
+    "My letter of 1 January went unanswered. I hope that it is at least propping up a table. Kindly cancel my Gazette. I shall read next door’s, purely to see how bad it gets.",
+    "Your former subscriber, Mrs Pargeter",
+  ]
+  expect not tab.texts(css(".follow-up h3")).has("Mrs Pargeter")
+}
+
+// The whole town acts on the first column, and then four writers are exposed.
+test "a sackful of cancellations is opened a few at first, and then all of it" {
+  var game = Game()
+  for week in 1..=5 {
+    year = replay(game.seed, game.drafts)
+    edits = if week == 1 { all_cut } else { Edits {} }
+    reply = Reply { counsel: :bill, manner: :flattery }
+    draft = Draft { writer: year.postbag[0], edits, reply, fills_tray: true }
+    game.send_to_press(year.next_issue(), draft)
+  }
+
+  (tab, column) = (open_saved(json.encode(game)), replay(game.seed, game.drafts).columns[4])
+  gone = leavers(column, :gave_up).map(house => column.town[house].name())
+  expect gone.size > 6 and tab.texts(css(".cancellation h3")) == gone[..5]
+  tab.click("Open {gone.size - 5} more letters")
+  expect tab.texts(css(".cancellation h3")) == gone
 }
