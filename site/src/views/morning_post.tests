@@ -67,8 +67,9 @@ test "a trouble that a letter says was passed on is really at that house" {
   expect trail.starts_with("M34 79Q") and trail.ends_with(" {x} {y - 67}")
 
   tab.click("Scrapbook")
-  expect tab.texts(css(".author p"))
-    == ["Really from Mrs Pargeter (re: lodger, gone to {heir}): passed on"]
+  expect tab.texts(css(".author p")) == [
+    "This was really from Mrs Pargeter, about her lodger. The trouble was only passed on, and went to {heir}.",
+  ]
 }
 
 test "an exposed writer is the only one to write" {

@@ -1,8 +1,9 @@
 // One column in the scrapbook, with Aunt Prudence's notes on who really acted.
 import ../rules/advice { Outcome }
-import ../rules/column { Column, Response }
+import ../rules/column { Column }
 import ../rules/town { House }
 import ../words/about
+import ../words/notes { Piece, note_on_mistakes, note_on_writer, notes_on_readers }
 import ./clipping { PrintedColumn }
 import ./follow_up_letter { mood_after }
 import ./portrait { Portrait }
@@ -11,34 +12,20 @@ import ./symbols { OutcomeIcon }
 // The name of whoever is `followed` is underlined.
 pub view Scrap(column: Column, followed: House?, on.open) {
   live writer = column.writers_response()
-  live readers = column.mistaken_readers()
+  live on_readers = notes_on_readers(column)
 
   <article class="scrap">
     <div class="pasted"><PrintedColumn column={column}/></div>
     if column.draft.is_by_office_boy { <p class="aside">"Cyril wrote this one. I was away."</p> }
     <div class="author">
       <Portrait person={@writer.person} mood={mood_after(@writer.outcome)}/>
-      <p>
-        "Really from "
-        <Name column={column} response={@writer} followed={followed}/>": "
-        <Verdict outcome={@writer.outcome}/>
-      </p>
+      <p><Note column={column} pieces={note_on_writer(column)} followed={followed}/></p>
     </div>
-    if @readers.is_empty() {
-      <p class="also">"It fitted nobody else, so nobody acted."</p>
-    } else {
-      <p class="also">"Also acted on, in error, by {@readers.size}:"</p>
+    <p class="also">{note_on_mistakes(column)}</p>
+    if not @on_readers.is_empty() {
       <ul>
-        for outcome in Outcome.all {
-          alike = @readers.filter(reader => reader.outcome == outcome)
-          if alike.is_empty() { continue }
-          <li>
-            <Verdict outcome={outcome}/>" — "
-            for i, reader in alike {
-              if i > 0 { ", " }
-              <Name column={column} response={reader} followed={followed}/>
-            }
-          </li>
+        for i, note in @on_readers key i {
+          <li><Note column={column} pieces={note} followed={followed}/></li>
         }
       </ul>
     }
@@ -52,12 +39,12 @@ view Verdict(outcome: Outcome) {
   <b class="outcome {outcome.name}"><OutcomeIcon outcome={outcome}/>" {about.outcome(outcome)}"</b>
 }
 
-view Name(column: Column, response: Response, followed: House?) {
-  <span class="name" class.followed={followed == response.house}>{response.person.name()}</span>
-  " (re: {response.person.situation.trouble.label}"
-  if response.heir is some(heir) {
-    ", gone to "
-    <span class="name" class.followed={followed == heir}>{column.town[heir].name()}</span>
+view Note(column: Column, pieces: [Piece], followed: House?) {
+  for i, piece in pieces key i {
+    match piece {
+      :words(text) => "{text}"
+      :name(house) => <span class="name" class.followed={followed == house}>{column.town[house].name()}</span>
+      :verdict(outcome) => <Verdict outcome={outcome}/>
+    }
   }
-  ")"
 }

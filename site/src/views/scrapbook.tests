@@ -1,9 +1,10 @@
 import test_tabs { BrowserTab, css, open_tab }
 import ../rules/advice { Outcome }
 import ../rules/column { Column, Role }
-import ../rules/saved_years { office_boy, one_exposure, reopened }
-import ../rules/town { House, houses }
+import ../rules/saved_years { office_boy, one_exposure, reopened, two_troubles }
+import ../rules/town { House, Person, houses, surnames_in }
 import ../words/letter { letter_from }
+import ../words/phrases { mentions_any_fact }
 import ./playing { bill, open_saved, pencil, print, take_holiday }
 
 with test_tabs
@@ -34,11 +35,11 @@ test "each column is annotated with who really acted on it" {
   expect tab.texts(css(".figures dd")) == ["2", "3", "1", "2", "1"]
   expect tab.texts(css(".clipping small")) == ["1 January", "8 January"]
   expect tab.texts(css(".author p, .also, .scrap li")) == [
-    "Really from Mrs Pargeter (re: lodger): mended",
-    "Also acted on, in error, by 3:",
-    "no better — Miss Quill (re: sister)",
-    "made worse — Mr Entwistle (re: admirer), Mr Applejohn (re: trombonist)",
-    "Really from Mrs Eames (re: admirer): exposed",
+    "This was really from Mrs Pargeter, about her lodger. I am glad to say that the matter is mended.",
+    "Quite mistakenly, 3 other readers acted on it.",
+    "No harm was done, but life is no better for Miss Quill with her sister.",
+    "It is on my conscience that things were made worse for Mr Entwistle with his admirer, and for Mr Applejohn with his trombonist.",
+    "In truth, this was Mrs Eames, about her admirer. I left too much in, and she was exposed.",
     "It fitted nobody else, so nobody acted.",
   ]
 }
@@ -71,28 +72,34 @@ test "a look at the scrapbook doesn't disturb the desk" {
   expect tab.is_checked(bill)
 }
 
-// This goes straight from the roles to the notes, without any Response.
+// This goes straight from the roles to the notes, without any Response. It gives each note from its
+// first fact on, since the words before that change from week to week.
 fn plain_notes(column: Column) -> List<Text> {
   writer = column.draft.writer
   others = houses().filter(house => house != writer and column.roles[house] is :took_personally(_))
-  var notes = List<Text>()
-  notes.push(
-    if others.is_empty() {
-      "It fitted nobody else, so nobody acted."
-    } else {
-      "Also acted on, in error, by {others.size}:"
-    }
-  )
+  var notes: List<Text> = [
+    plain_note_on_writer(column),
+    match others.size {
+      0 => "It fitted nobody else, so nobody acted."
+      1 => " 1 other reader acted on it."
+      else => " {others.size} other readers acted on it."
+    },
+  ]
 
   for (outcome, word) in verdicts {
-    role = Role.took_personally(outcome)
-    if column.roles[writer] == role {
-      notes.insert(0, "Really from {plain_name(column, writer)}: {word}")
-    }
+    var told = others
+      .filter(house => column.roles[house] == :took_personally(outcome))
+      .map(house => {
+        person = column.town[house]
+        if outcome == :passed_on {
+          "by {person.name()}, whose {person.situation.trouble.label} {plain_whereabouts(column, house)}"
+        } else {
+          "for {person.name()} with {plain_trouble(person)}"
+        }
+      })
 
-    names =
-      others.filter(house => column.roles[house] == role).map(house => plain_name(column, house))
-    if not names.is_empty() { notes.push("{word} — {names.join(", ")}") }
+    if told.size > 1 { told[told.size - 1] = "and {told[told.size - 1]}" }
+    if not told.is_empty() { notes.push(" {word} {told.join(", ")}.") }
   }
 
   notes
@@ -103,24 +110,45 @@ const verdicts: List<(Outcome, Text)> = [
   (:passed_on, "passed on"),
   (:unchanged, "no better"),
   (:worsened, "made worse"),
-  (:exposed, "exposed"),
 ]
 
-fn plain_name(column: Column, house: House) -> Text {
-  person = column.town[house]
-  heir =
-    column.roles.find(:inherited(house)).map(at => ", gone to {column.town[at].name()}") else ""
-  "{person.name()} (re: {person.situation.trouble.label}{heir})"
+fn plain_note_on_writer(column: Column) -> Text {
+  (house, person) = (column.draft.writer, column.writer())
+  fate: Text = match column.roles[house] {
+    :took_personally(:mended) => "I am glad to say that the matter is mended"
+    :took_personally(:passed_on) =>
+      "The trouble was only passed on, and {plain_whereabouts(column, house)}"
+    :took_personally(:unchanged) => "For all my pains, things are no better"
+    :took_personally(:worsened) => "I am sorry to say that things were made worse"
+    else => "I left too much in, and {if person.title == :mr { "he" } else { "she" }} was exposed"
+  }
+
+  " {person.name()}, about {plain_trouble(person)}. {fate}."
+}
+
+fn plain_trouble(person: Person) -> Text {
+  "{if person.title == :mr { "his" } else { "her" }} {person.situation.trouble.label}"
+}
+
+fn plain_whereabouts(column: Column, house: House) -> Text {
+  column.roles.find(:inherited(house)).map(at => "went to {column.town[at].name()}")
+    else "has left town"
 }
 
 // The page replays the save as JavaScript, and the test does so as native code.
 test "a year saved by the first version opens with all 52 columns, and every note is true" {
   set_time_limit(2m)
-  save = each(one_exposure, office_boy)
+  save = each(one_exposure, office_boy, two_troubles)
   (tab, columns) = (open_saved(save), reopened(save).columns)
   tab.click("Scrapbook")
   expect tab.count(css(".scrap")) == 52
-  expect tab.texts(css(".author p, .also, .scrap li")) == columns.flat_map(plain_notes)
+  (notes, facts) = (tab.texts(css(".author p, .also, .scrap li")), columns.flat_map(plain_notes))
+  expect notes.size == facts.size
+  for i, note in notes {
+    lead = note.strip_suffix(facts[i]) else panic("“{note}” doesn't end with “{facts[i]}”")
+    expect surnames_in(lead, columns[0].town).is_empty() and not mentions_any_fact(lead)
+  }
+
   expect tab.texts(css(".printed-letter, .printed-reply")) == columns.flat_map(column => [
     letter_from(column.writer(), column.week).body(column.details),
     column.draft.reply.text(),
