@@ -1,6 +1,7 @@
 // Looking back over the columns so far.
 import ./column { Column }
 import ./town { House, houses }
+import ./tray { leavers, leaving }
 
 // Someone who acted on several columns is counted once for each.
 pub data Totals { mistaken: Int, mended: Int, harmed: Int, exposed: Int }
@@ -16,9 +17,9 @@ pub fn totals_of(columns: [Column]) -> Totals {
   }
 }
 
-// The columns that this person wrote, acted on or was landed with a trouble by.
+// The columns that this person wrote, acted on, was landed with a trouble by or gave up after.
 pub fn columns_touching(columns: [Column], house: House) -> List<Column> {
-  columns.filter(column => column.roles[house] != :bystander)
+  columns.filter(column => column.roles[house] != :bystander or leaving(column, house) == :gave_up)
 }
 
 pub data Winner { house: House, times: Int }

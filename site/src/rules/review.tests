@@ -36,7 +36,8 @@ test "a year's totals and prizes are what a plain tally makes them" (seed: Int) 
   for column in columns {
     before = mistakes.sum()
     for house, role in column.roles {
-      if role != :bystander { touches[house] += 1 }
+      has_run_out = column.tray[house]?.since == column.week - 4
+      if role != :bystander or has_run_out { touches[house] += 1 }
       if role is :took_personally(_) and house != column.draft.writer { mistakes[house] += 1 }
       if role is :took_personally(:worsened) | :inherited(_) { harms[house] += 1 }
       if role == :took_personally(:mended) { mended += 1 }

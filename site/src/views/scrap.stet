@@ -3,7 +3,7 @@ import ../rules/advice { Outcome }
 import ../rules/column { Column }
 import ../rules/town { House }
 import ../words/about
-import ../words/notes { Piece, note_on_mistakes, note_on_writer, notes_on_readers }
+import ../words/notes { Piece, note_on_mistakes, note_on_writer, notes_on_readers, notes_on_tray }
 import ./clipping { PrintedColumn }
 import ./follow_up_letter { mood_after }
 import ./portrait { Portrait }
@@ -28,6 +28,9 @@ pub view Scrap(column: Column, followed: House?, on.open) {
           <li><Note column={column} pieces={note} followed={followed}/></li>
         }
       </ul>
+    }
+    for i, note in notes_on_tray(column) key i {
+      <p class="on-tray"><Note column={column} pieces={note} followed={followed}/></p>
     }
     <button class="link" aria-label="Read the replies to week {column.week}" on.click={on.open()}>
       "Read the replies"

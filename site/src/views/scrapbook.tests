@@ -3,9 +3,14 @@ import ../rules/advice { Outcome }
 import ../rules/column { Column, Role }
 import ../rules/saved_years { office_boy, one_exposure, reopened, two_troubles }
 import ../rules/town { House, Person, houses, surnames_in }
+import ../rules/tray { leavers }
+import ../words/about
 import ../words/letter { letter_from }
 import ../words/phrases { mentions_any_fact }
-import ./playing { bill, open_saved, pencil, print, take_holiday }
+import ./playing {
+  after_a_month_away, aim_at_miss_thring, bill, open_after, open_saved, pencil, print, take_holiday,
+  tea,
+}
 
 with test_tabs
 
@@ -162,4 +167,44 @@ test "replies that were left open don't open again by themselves in another year
   for step in ["Scrapbook", "Begin a new year", "Throw it out"] { other.click(step) }
   take_holiday(other, "For 4 weeks")
   expect tab.count(css(".scrap")) == 4 and tab.count(css(".bundle")) == 0
+}
+
+test "a column names the settled and those who gave up, also when following one of them" {
+  tab = after_a_month_away()
+  pencil(tab, aim_at_miss_thring)
+  print(tab, manner: tea)
+  tab.click("Scrapbook")
+  notes: List<Text> = [
+    "That settled Miss Thring, who had been waiting in my tray.",
+    "I am sorry that Mrs Pargeter gave up waiting, and cancelled.",
+  ]
+  expect tab.texts(css(".scrap:last-child .on-tray")) == notes
+
+  tab.type("Follow", "Mrs Pargeter")
+  expect tab.texts(css(".clipping small, .on-tray")) == ["29 January"] + notes
+  expect tab.texts(css(".followed")) == ["Mrs Pargeter"]
+  expect tab.count(css(".on-tray .followed")) == 1
+
+  tab.type("Follow", "Miss Thring")
+  expect tab.texts(css(".scrap:last-child .on-tray .followed")) == ["Miss Thring"]
+}
+
+test "every column of a year names just those whom it settled, and those who gave up" {
+  set_time_limit(2m)
+  (tab, year) = open_after(52)
+  tab.click("Scrapbook")
+  for column in year.columns {
+    settled = about.names(column.town, leavers(column, :settled))
+    gone = about.names(column.town, leavers(column, :gave_up))
+    var notes = List<Text>()
+    if settled != "" {
+      notes.push("That settled {settled}, who had been waiting in my tray.")
+    }
+
+    if gone != "" {
+      notes.push("I am sorry that {gone} gave up waiting, and cancelled.")
+    }
+
+    expect tab.texts(css(".scrap:nth-child({column.week}) .on-tray")) == notes
+  }
 }

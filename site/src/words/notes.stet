@@ -2,6 +2,7 @@
 import ../rules/advice { Outcome }
 import ../rules/column { Column, Response }
 import ../rules/town { House, Person }
+import ../rules/tray { leavers }
 import ./follow_up { in_turn }
 
 // A note is in pieces, so that the page can pick out its names and outcomes.
@@ -79,6 +80,20 @@ fn mention(reader: Response) -> List<Piece> {
 fn whereabouts(giver: Response) -> List<Piece> {
   heir = giver.heir else return [:words("has left town")]
   [:words("went to "), :name(heir)]
+}
+
+// One note names those who were settled, and another those who gave up, if there were any.
+pub fn notes_on_tray(column: Column) -> List<List<Piece>> {
+  [
+    naming("That settled", leavers(column, :settled), ", who had been waiting in my tray."),
+    naming("I am sorry that", leavers(column, :gave_up), " gave up waiting, and cancelled."),
+  ].filter(note => not note.is_empty())
+}
+
+fn naming(before: Str, houses: [House], after: Str) -> List<Piece> {
+  if houses.is_empty() { return [] }
+  names = in_a_row(houses.map(house => List.filled(1, Piece.name(house))), " and ")
+  [Piece.words("{before} ")] + names + [:words(after)]
 }
 
 fn in_a_row(items: [List<Piece>], before_last: Str) -> List<Piece> {
