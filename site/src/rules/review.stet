@@ -1,7 +1,7 @@
 // Looking back over the columns so far.
 import ./column { Column }
 import ./town { House, houses }
-import ./tray { leavers, leaving }
+import ./tray { Leaving, leavers, leaving }
 
 // Someone who acted on several columns is counted once for each.
 pub data Totals { mistaken: Int, mended: Int, harmed: Int, exposed: Int }
@@ -15,6 +15,11 @@ pub fn totals_of(columns: [Column]) -> Totals {
     harmed: columns.sum(column => column.harmed_count()),
     exposed: columns.count(column => column.is_writer_exposed()),
   }
+}
+
+// Someone who left the tray this way twice is counted twice.
+pub fn total_leavers(columns: [Column], how: Leaving) -> Int {
+  columns.sum(column => leavers(column, how).size)
 }
 
 // The columns that this person wrote, acted on, was landed with a trouble by or gave up after.

@@ -1,6 +1,7 @@
 // The editor's reckoning, once all 52 columns are in.
 import ../office
-import ../rules/review { Winner, most_followed, most_put_upon, most_suggestible }
+import ../rules/column { Column }
+import ../rules/review { Winner, most_followed, most_put_upon, most_suggestible, total_leavers }
 import ../rules/sales { circulation, circulations, opening_circulation }
 import ../words/calendar { date_of }
 import ./circulation_chart { CirculationChart }
@@ -29,6 +30,7 @@ pub view YearEnd() {
         <p class="typed">
           "Madam, we began the year selling {opening_circulation} copies, and end it selling {@copies.with_commas()}. {remark}"
         </p>
+        <p class="typed tray-count">{account_of_tray(@columns, office.year.pending().size)}</p>
         <CirculationChart figures={circulations(@columns)}/>
         <ul>
           if most_suggestible(@columns) is some(winner) {
@@ -60,6 +62,12 @@ pub view YearEnd() {
       </TownMap>
     </aside>
   </div>
+}
+
+fn account_of_tray(columns: [Column], waiting: Int) -> Text {
+  (settled, gave_up) = (total_leavers(columns, :settled), total_leavers(columns, :gave_up))
+  left = if waiting == 0 { "" } else { " I am overlooking the {waiting} still waiting." }
+  "Of those in your tray, {settled.with_noun("was", "were")} settled and {gave_up} gave up.{left}"
 }
 
 fn times(winner: Winner) -> Text {

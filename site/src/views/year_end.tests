@@ -4,6 +4,7 @@ import ../rules/advice { Reply }
 import ../rules/column { Draft }
 import ../rules/details { Edits }
 import ../rules/game { Game }
+import ../rules/saved_years { a_year_away }
 import ../rules/year { Issue, Year }
 import ./playing { open_after, open_saved, take_holiday }
 
@@ -89,4 +90,20 @@ test "the Editor's opinion rises with the circulation" {
     "A Pillar of the Community",
     "A National Treasure",
   ]
+}
+
+test "the reckoning counts the settled and those who gave up" {
+  tab = open_tab("/")
+  take_holiday(tab, "For the rest of the year")
+  tab.click("Next")
+  expect tab.texts(css(".circulation, .tray-count")) == [
+    "9",
+    "Of those in your tray, 6 were settled and 135 gave up. I am overlooking the 14 still waiting.",
+  ]
+}
+
+test "a year that was finished before there was a tray has nobody to count" {
+  tab = open_saved(a_year_away)
+  tab.click("Next")
+  expect tab.texts(css(".tray-count")) == ["Of those in your tray, 0 were settled and 0 gave up."]
 }
