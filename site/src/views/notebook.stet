@@ -3,6 +3,7 @@ import ../office
 import ../rules/advice { Outcome }
 import ../rules/facts { Temper, Trouble }
 import ../rules/sales { Reason }
+import ../rules/tray { patience }
 import ../words/about
 import ../words/headline { signed }
 import ../words/maxims { maxim_on_temper, maxim_on_trouble }
@@ -13,6 +14,7 @@ pub view Notebook() {
   <div class="notebook">
     <section class="sheet"><Method/></section>
     <section class="sheet"><Maxims/></section>
+    <section class="sheet about-tray"><AboutTheTray/></section>
     <section class="sheet address-book">
       <h2>"The address book"</h2>
       <p>
@@ -52,6 +54,40 @@ view Method() {
     for reason in Reason.all {
       <li><b>{signed(reason.copies)}</b><span>{reason.label}</span></li>
     }
+  </ul>
+}
+
+view AboutTheTray() {
+  <h2>"The pending tray"</h2>
+  <p>
+    "Anyone whose letter you pass over waits in the tray, and so does anyone whom you make worse or "
+    "land with a trouble. They seldom write again in time, so aim somebody else’s letter at them: "
+    "leave in only what the two have in common, and give advice that suits both."
+  </p>
+  <ul>
+    <li>
+      <b>"settled"</b>
+      <span>
+        "Mend them, even in error, and they leave. Each earns {Reason.settled.copies} copies on top of the usual."
+      </span>
+    </li>
+    <li>
+      <b>"let go"</b>
+      <span>
+        "If they pass their trouble on, or are exposed, they leave with no further gain or loss."
+      </span>
+    </li>
+    <li>
+      <b>"kept waiting"</b>
+      <span>"Fresh harm starts their wait afresh. Being passed over again changes nothing."</span>
+    </li>
+    <li>
+      <b>"gave up"</b>
+      <span>
+        "After {patience} further columns, Cyril’s included, they cancel. Each costs {-Reason.gave_up.copies} copies, even in the week of an exposure. "
+        "They go on reading a neighbour’s Gazette, and may wait again. Those still waiting when the year ends cost nothing."
+      </span>
+    </li>
   </ul>
 }
 

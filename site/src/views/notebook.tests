@@ -60,3 +60,14 @@ test "the notebook gives each outcome its true cause" {
     expect tab.has_text(css(".notebook .outcome.{outcome} + span"), cause)
   }
 }
+
+test "the notebook explains the tray, and gives its prices" {
+  tab = open_tab("/")
+  tab.click("Notebook")
+  for words in ["earns 6 copies on top", "After 4 further columns", "costs 8 copies"] {
+    expect tab.has_text(css(".about-tray"), words)
+  }
+
+  expect tab.texts(css(".prices li:nth-last-child(-n + 2) > *"))
+    == ["+6", "Settled from the tray", "−8", "Gave up waiting"]
+}
