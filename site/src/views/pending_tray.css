@@ -8,10 +8,10 @@ header p, small { color: var(--faded-ink); font-size: .88rem }
 .slips :global(:is(tr, th, td)) { background: var(--paper) }
 .slips :global(th) { font-size: .82rem }
 
-/* In a table, the name's cell is wide enough for its facts. A phone has cards instead. */
-@media (min-width: 70rem) {
+/* Beside the map, the cells shrink so that none is out of sight, and the name's has the most room. */
+@media (min-width: 56rem) {
   .slips :global(td) { min-width: 0; padding-block: .3rem }
-  .slips :global(td:first-child) { width: 45% }
+  .slips :global(td:first-child) { width: 42% }
 }
 
 .last { color: var(--red) }

@@ -207,3 +207,12 @@ test "it names all of a full tray, but not a writer who is in it" {
   expect tab.texts(css(".reach b"))[0].replace(" and ", ", ")
     == waiting.filter(name => name != writer).join(", ")
 }
+
+test "no part of a row is out of sight, at any width" {
+  set_time_limit(2m)
+  tab = with_a_full_tray()
+  for width in [480, 600, 660, 800, 900, 1000, 1280] {
+    tab.resize(width, 800)
+    expect not tab.overflows_horizontally(css(".slips"))
+  }
+}
