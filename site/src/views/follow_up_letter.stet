@@ -68,7 +68,7 @@ view ComplaintLetter(column: Column, heir: Heir) {
   <article class="sheet complaint">
     <header>
       <Portrait person={@person} mood={-1}/>
-      <div><h3>{@person.name()}</h3><small>"Did not act, and now has {@passed}"</small></div>
+      <div><h3>{@person.name()}</h3><small>"Did not act, and was landed with {@passed}"</small></div>
       <span class="stamp outcome passed_on">"complaint"</span>
     </header>
     <p>{@letter.opening}</p>

@@ -278,7 +278,7 @@ test "someone landed with a trouble complains, in the post and the scrapbook, bu
 
   expect tab.texts(css(".complaint :is(h3, small, p)")) == [
     "Miss Bellwether",
-    "Did not act, and now has a forgetful sister",
+    "Did not act, and was landed with a forgetful sister",
     "I had always thought your column harmless, until Mr Gammage acted on these words:",
     "Thanks to Mr Gammage, I now have a sister in command of my house. She has moved the piano.",
     "Yours under protest, Miss Bellwether",

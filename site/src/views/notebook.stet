@@ -60,9 +60,10 @@ view Method() {
 view AboutTheTray() {
   <h2>"The pending tray"</h2>
   <p>
-    "Anyone whose letter you pass over waits in the tray, and so does anyone whom you make worse or "
-    "land with a trouble. They seldom write again in time, so aim somebody else’s letter at them: "
-    "leave in only what the two have in common, and give advice that suits both."
+    "Anyone whose letter you pass over waits in the tray, unless that column ends their trouble. So "
+    "does anyone whom you make worse or land with a trouble. They seldom write again in time, so aim "
+    "somebody else’s letter at them: leave in only what the two have in common, and give advice that "
+    "suits both."
   </p>
   <ul>
     <li>

@@ -43,8 +43,8 @@ test "each column is annotated with who really acted on it" {
     "This was really from Mrs Pargeter, about her lodger. I am glad to say that the matter is mended.",
     "Quite mistakenly, 3 other readers acted on it.",
     "No harm was done, but life is no better for Miss Quill with her sister.",
-    "It is on my conscience that things were made worse for Mr Entwistle with his admirer, and for Mr Applejohn with his trombonist.",
-    "In truth, this was Mrs Eames, about her admirer. I left too much in, and she was exposed.",
+    "It grieves me that things were made worse for Mr Entwistle with his admirer, and for Mr Applejohn with his trombonist.",
+    "In truth, this was Mrs Eames, about her admirer. Too much was left in, and she was exposed.",
     "It fitted nobody else, so nobody acted.",
   ]
 }
@@ -86,7 +86,7 @@ fn plain_notes(column: Column) -> List<Text> {
     plain_note_on_writer(column),
     match others.size {
       0 => "It fitted nobody else, so nobody acted."
-      1 => " 1 other reader acted on it."
+      1 => " one other reader acted on it."
       else => " {others.size} other readers acted on it."
     },
   ]
@@ -123,9 +123,9 @@ fn plain_note_on_writer(column: Column) -> Text {
     :took_personally(:mended) => "I am glad to say that the matter is mended"
     :took_personally(:passed_on) =>
       "The trouble was only passed on, and {plain_whereabouts(column, house)}"
-    :took_personally(:unchanged) => "For all my pains, things are no better"
+    :took_personally(:unchanged) => "After all that, things are no better"
     :took_personally(:worsened) => "I am sorry to say that things were made worse"
-    else => "I left too much in, and {if person.title == :mr { "he" } else { "she" }} was exposed"
+    else => "Too much was left in, and {if person.title == :mr { "he" } else { "she" }} was exposed"
   }
 
   " {person.name()}, about {plain_trouble(person)}. {fate}."

@@ -1,4 +1,4 @@
-// What Aunt Prudence writes under a column in her scrapbook.
+// What Aunt Prudence writes under a column in her scrapbook. It may be one of Cyril's.
 import ../rules/advice { Outcome }
 import ../rules/column { Column, Response }
 import ../rules/town { House, Person }
@@ -14,9 +14,9 @@ pub fn note_on_writer(column: Column) -> List<Piece> {
   (before, after): (Text, List<Piece>) = match writer.outcome {
     :mended => ("I am glad to say that the matter is", [])
     :passed_on => ("The trouble was only", [:words(", and ")] + whereabouts(writer))
-    :unchanged => ("For all my pains, things are", [])
+    :unchanged => ("After all that, things are", [])
     :worsened => ("I am sorry to say that things were", [])
-    :exposed => ("I left too much in, and {if is_man(writer.person) { "he" } else { "she" }} was", [])
+    :exposed => ("Too much was left in, and {if is_man(writer.person) { "he" } else { "she" }} was", [])
   }
 
   start: List<Piece> = [
@@ -38,7 +38,8 @@ const attributions: List<Text> = [
 pub fn note_on_mistakes(column: Column) -> Text {
   count = column.mistaken_readers().size
   if count == 0 { return "It fitted nobody else, so nobody acted." }
-  "{in_turn(apologies, column.week)} {count.with_noun("other reader", "other readers")} acted on it."
+  readers = if count == 1 { "one other reader" } else { "{count} other readers" }
+  "{in_turn(apologies, column.week)} {readers} acted on it."
 }
 
 const apologies: List<Text> = [
@@ -62,7 +63,7 @@ fn leads(outcome: Outcome) -> List<Text> {
     :mended => ["By pure luck, matters were", "I shall take the credit, since things are"]
     :passed_on => ["The trouble was merely", "I regret that the nuisance was"]
     :unchanged => ["I hear that things are", "No harm was done, but life is"]
-    :worsened => ["I fear that life was", "It is on my conscience that things were"]
+    :worsened => ["I fear that life was", "It grieves me that things were"]
     :exposed => panic("only a writer is ever exposed")
   }
 }
