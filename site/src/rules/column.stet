@@ -220,6 +220,10 @@ pub fn Column.responses(self) -> List<Response> {
 pub data Heir { key house: House, from: House }
 
 pub fn Column.heirs(self) -> List<Heir> {
+  claim every heir: Heir {
+    result.has(heir) == (@roles[heir.house] == :inherited(heir.from))
+  }
+
   houses().filter_map(house => {
     :inherited(from) = @roles[house] else return none
     some(Heir { house, from })

@@ -137,6 +137,7 @@ pub fn Game.take_holiday(edit self, from: Issue, back_in_week: Int) -> Bool {
     scrapbook(@seed, @drafts).size == due
       and @desk == Desk {}
       and every i in had..due { scrapbook(@seed, @drafts)[i].draft.is_by_office_boy }
+      and every i in had..due { scrapbook(@seed, @drafts)[i].draft.fills_tray }
   } else {
     identical(self, old self)
   }
@@ -148,6 +149,7 @@ pub fn Game.take_holiday(edit self, from: Issue, back_in_week: Int) -> Bool {
     invariant played.seed == @seed and is_played_out(played)
     invariant played.columns.starts_with(scrapbook(@seed, @drafts)) and played.columns.size <= due
     invariant every i in had..played.columns.size { played.columns[i].draft.is_by_office_boy }
+    invariant every i in had..played.columns.size { played.columns[i].draft.fills_tray }
 
     if not played.print(office_boys_draft(played) else break) { panic("he chose from the postbag") }
   }

@@ -23,6 +23,7 @@ const last_words: List<Text> = [
 pub fn office_boys_draft(year: Year) -> Draft? {
   claim (result is none) == year.is_over()
   claim if result is some(draft) { draft.is_by_office_boy and year.postbag.has(draft.writer) }
+  claim if result is some(draft) { draft.fills_tray }
 
   // The year's own streams are numbered by the week, and he mustn't share their numbers.
   var rng = random.stream(year.seed, 1000 + year.week())

@@ -59,6 +59,12 @@ pub fn net_copies(column: Column) -> Int {
   // Betraying a writer never pays, however juicy the details were.
   claim if column.is_writer_exposed() { result < 0 }
 
+  // The tray's prices come on top of the usual, even in the week of an exposure.
+  claim result
+    == usual_entries(column).sum(entry => entry.copies())
+      + 6 * leavers(column, :settled).size
+      - 8 * leavers(column, :gave_up).size
+
   entries(column).sum(entry => entry.copies())
 }
 

@@ -2,10 +2,10 @@
 import random { Rng }
 import ./aftermath { is_consequence, is_told, town_after }
 import ./column { Column, Draft, publish }
-import ./details { Detail }
+import ./details { Detail, all_fit }
 import ./forecast { forecast }
 import ./town { House, Person, Town, generate, houses, town_size }
-import ./tray { Tray, Wait, empty_tray, tray_after }
+import ./tray { Tray, Wait, empty_tray, is_tray_after, leaving, tray_after }
 
 pub const weeks_in_year = 52
 const letters_a_week = 3
@@ -31,6 +31,16 @@ pub type Year {
   // Three different people have written, and so confided their troubles, until the year is over.
   claim @postbag.size == if @columns.size == weeks_in_year { 0 } else { 3 }
   claim are_different(@postbag) and every house in @postbag { @town[house].is_trouble_known }
+  // The tray starts empty, and changes only as the columns change it.
+  claim every wait in (@columns.first()?.tray else @tray) { wait is none }
+  claim every i in 1..@columns.size { is_tray_after(@columns[i - 1], @columns[i].tray) }
+  claim if @columns.last() is some(column) { is_tray_after(column, @tray) }
+  // Everyone in it has confided their present trouble, and has from one to four columns left.
+  claim every house in 0..town_size {
+    if @tray[house] is some(wait) {
+      @town[house].is_trouble_known and @columns.size - 4 < wait.since <= @columns.size
+    }
+  }
 
 spec fn is_town_after(column: Column, town: Town) -> Bool {
   every house in 0..town_size {
@@ -124,6 +134,24 @@ pub data Pending { key house: House, person: Person, wait: Wait, columns_left: I
 
 // Those with the fewest columns left come first, and among them those who were passed over.
 pub fn Year.pending(self) -> List<Pending> {
+  claim every house: House {
+    result.any(row => row.house == house) == (@tray[house] is not none)
+  }
+
+  claim every row in result {
+    row.person == @town[row.house]
+      and row.person.is_trouble_known
+      and @tray[row.house] == row.wait
+      and row.columns_left == 4 - (@columns.size - row.wait.since)
+  }
+
+  claim every later in 0..result.size {
+    every earlier in 0..later {
+      result[earlier].house != result[later].house
+        and result[earlier].columns_left <= result[later].columns_left
+    }
+  }
+
   houses()
     .filter_map(house => {
       wait = try @tray[house]
@@ -134,8 +162,22 @@ pub fn Year.pending(self) -> List<Pending> {
 
 // The others in the tray whom a letter with these details would reach, in the tray's order.
 pub fn Year.reached_in_tray(self, writer: House, details: [Detail]) -> List<House> {
+  claim every house: House {
+    result.has(house)
+      == (@tray[house] is not none and house != writer and all_fit(details, @town[house].situation))
+  }
+
   sure = forecast(@town, writer, details).sure
   @pending().map(pending => pending.house).filter(house => sure.has(house))
+}
+
+// Whoever leaves the tray twice began a new wait in between, so no wait is paid or charged for
+// twice.
+pub proof fn ends_each_wait_once(year: Year, house: House, first: Int, later: Int) {
+  require 0 <= first < later < year.columns.size, leaving(year.columns[first], house) is not none
+  claim if year.columns[later].tray[house] is some(wait) { wait.since > year.columns[first].week }
+
+  if first + 1 < later { ends_each_wait_once(year, house, first, later - 1) }
 }
 
 // Returns false, and changes nothing, unless the draft answers a letter that's waiting.

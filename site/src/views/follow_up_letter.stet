@@ -30,7 +30,9 @@ pub view Replies(column: Column, most: Int = town_size) {
 
 // How many letters `Replies` leaves out.
 pub fn unopened(column: Column, most: Int) -> Int {
-  [column.responses().size, column.heirs().size, leavers(column, :gave_up).size].sum(size => max(0, size - most))
+  [column.responses().size, column.heirs().size, leavers(column, :gave_up).size].sum(
+    size => max(0, size - most)
+  )
 }
 
 view FollowUpLetter(column: Column, response: Response) {
@@ -68,7 +70,9 @@ view ComplaintLetter(column: Column, heir: Heir) {
   <article class="sheet complaint">
     <header>
       <Portrait person={@person} mood={-1}/>
-      <div><h3>{@person.name()}</h3><small>"Did not act, and was landed with {@passed}"</small></div>
+      <div>
+        <h3>{@person.name()}</h3><small>"Did not act, and was landed with {@passed}"</small>
+      </div>
       <span class="stamp outcome passed_on">"complaint"</span>
     </header>
     <p>{@letter.opening}</p>

@@ -46,7 +46,9 @@ view Note(column: Column, pieces: [Piece], followed: House?) {
   for i, piece in pieces key i {
     match piece {
       :words(text) => "{text}"
-      :name(house) => <span class="name" class.followed={followed == house}>{column.town[house].name()}</span>
+      :name(house) => <span class="name" class.followed={followed == house}>
+        {column.town[house].name()}
+      </span>
       :verdict(outcome) => <Verdict outcome={outcome}/>
     }
   }

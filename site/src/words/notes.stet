@@ -16,7 +16,8 @@ pub fn note_on_writer(column: Column) -> List<Piece> {
     :passed_on => ("The trouble was only", [:words(", and ")] + whereabouts(writer))
     :unchanged => ("After all that, things are", [])
     :worsened => ("I am sorry to say that things were", [])
-    :exposed => ("Too much was left in, and {if is_man(writer.person) { "he" } else { "she" }} was", [])
+    :exposed =>
+      ("Too much was left in, and {if is_man(writer.person) { "he" } else { "she" }} was", [])
   }
 
   start: List<Piece> = [
@@ -53,7 +54,11 @@ pub fn notes_on_readers(column: Column) -> List<List<Piece>> {
   Outcome.all.filter_map(outcome => {
     alike = column.mistaken_readers().filter(reader => reader.outcome == outcome)
     if alike.is_empty() { return none }
-    start: List<Piece> = [:words("{in_turn(leads(outcome), column.week)} "), :verdict(outcome), :words(" ")]
+    start: List<Piece> = [
+      :words("{in_turn(leads(outcome), column.week)} "),
+      :verdict(outcome),
+      :words(" "),
+    ]
     some(start + in_a_row(alike.map(mention), ", and ") + [:words(".")])
   })
 }
@@ -100,7 +105,10 @@ fn naming(before: Str, houses: [House], after: Str) -> List<Piece> {
 fn in_a_row(items: [List<Piece>], before_last: Str) -> List<Piece> {
   var pieces = List<Piece>()
   for i, item in items {
-    if i > 0 { pieces.push(:words(if i == items.size - 1 { before_last } else { ", " })) }
+    if i > 0 {
+      pieces.push(:words(if i == items.size - 1 { before_last } else { ", " }))
+    }
+
     pieces.extend(item)
   }
 
