@@ -51,8 +51,9 @@ const apologies: List<Text> = [
 
 // There's one note for each thing that befell the mistaken readers.
 pub fn notes_on_readers(column: Column) -> List<List<Piece>> {
+  readers = column.mistaken_readers()
   Outcome.all.filter_map(outcome => {
-    alike = column.mistaken_readers().filter(reader => reader.outcome == outcome)
+    alike = readers.filter(reader => reader.outcome == outcome)
     if alike.is_empty() { return none }
     start: List<Piece> = [
       :words("{in_turn(leads(outcome), column.week)} "),
