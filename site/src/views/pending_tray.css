@@ -1,5 +1,5 @@
 .tray { --background: var(--paper); --card: var(--paper); display: grid; grid-template-columns: minmax(0, 1fr); gap: .4rem; padding-block: .7rem; overflow-wrap: normal }
-header { display: flex; align-items: baseline; justify-content: space-between; gap: 1rem }
+header { display: flex; flex-wrap: wrap; align-items: baseline; justify-content: space-between; gap: 0 1rem }
 h2 { color: var(--pencil); font-size: 1.15rem; font-style: italic }
 header p, small { color: var(--faded-ink); font-size: .88rem }
 .slips { max-height: min(20rem, 45vh); font-size: .88rem; line-height: 1.25 }
