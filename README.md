@@ -61,7 +61,18 @@ These are proved, for every town and every way of editing a letter:
   they were.
 - **A trouble that's passed on goes to one person at most,** a bystander who didn't have one like it.
   It leaves town only when no such person is left.
-- **A follow-up's quotation is exactly its column's reply:** the counsel, the manner and the last word.
+- **The quotation in a follow-up or a complaint is exactly its column's reply:** the counsel, the manner
+  and the last word.
+- **The tray starts empty, and changes only by its five rules.** Nobody is in it twice, and nobody
+  drops out except by just one of rules 1, 2 and 5. Whoever is in it again after leaving has begun a new
+  wait. A column's score is the usual one, plus 6 for each who was settled, less 8 for each who gave up.
+- **The tray lists everyone who is waiting, once, with the fewest columns left first.** Each has their
+  present trouble, which they have confided. Those whom a draft is said to reach are just the others in
+  the tray whom its details fit.
+- **The tray has no say in who acts, who is exposed or what comes of the advice,** since the rules above
+  hold whoever is in it. That it changes no heir, new trouble or postbag is only tested.
+- **A draft made at the desk, or by Cyril, fills the tray,** and one that isn't marked to do so adds
+  nobody. That an older save's drafts are read as unmarked is only tested.
 - **The forecast doesn't mislead.** A writer who is called safe isn't exposed, and one who "will be
   exposed" is. It's in doubt only about readers who haven't confided, and doesn't depend on their
   troubles. After the first week, a trouble becomes known only by a letter or a follow-up.
@@ -96,19 +107,22 @@ These are only tested:
 - **The words say what the rules did.** The tests have their own account, written by hand, of what the
   words mean. By it, every sentence that can be printed is true of just those whom its detail fits,
   and every follow-up tells of the advice that was given, how it was taken, the outcome and the heir.
-  The maxims are read the same way. The tests go by cue words, so they'd miss a rewrite that kept the
-  cue and changed the sense. A new sentence needs a new cue.
+  Complaints, cancellations and the maxims are read the same way. The tests go by cue words, so they'd
+  miss a rewrite that kept the cue and changed the sense. A new sentence needs a new cue.
 - **Nobody forgets the letter that they've just sent.** A mistaken reader whose own letter was passed
-  over that week opens by taking the column for the answer to it, and no other mistaken reader does.
-  Two in one week use different words.
+  over that week opens by taking the column for the answer to it. One who is in the tray for being
+  passed over takes it for their answer come at last, and gives the letter's date. No other mistaken
+  reader does either, and two in one week use different words.
 - **Saved years still open.** Three finished saves from the first version, and twenty more years of
   random play, have to give the same columns as they did then. See `rules/saved_years.tests`. Older
-  saves also keep a name that was printed, and a half-written reply.
-- What the page draws: the letters and quotations, the map, the address book, the scrapbook's notes
-  and totals, and the chart. That includes showing no trouble that wasn't confided.
-- That each question says what its yes will do: who is exposed, or how many columns Cyril writes.
+  saves also keep a name that was printed, a half-written reply, and their circulation.
+- What the page draws: the letters and quotations, the map, the tray, the address book, the
+  scrapbook's notes and totals, the reckoning and the chart. That includes showing no trouble that
+  wasn't confided.
+- That each question says what its yes will do: who is exposed, or how many columns Cyril writes, how
+  many are waiting and how many begun letters will be cleared.
 - That a last word may have 140 characters, and is printed whole.
-- The scores and the prizes, and that each week's sales add up to the change in circulation.
+- The usual scores and the prizes, and that each week's sales add up to the change in circulation.
 - Whose letters come each week, and what the office boy writes.
 - Saving, including the warning about a damaged save, full storage and a second tab.
 - Using the map by keyboard, and fitting a phone.
@@ -132,6 +146,14 @@ neither proved nor tested.
   other letter touches it, so "Not a crumb" is refused and "Mind the crumbs" isn't. **Nothing else in a
   last word is judged:** an address, a misspelt name or "the teacher with the cat" is printed, and
   exposes nobody. Columns that are already printed stay as they are, names and all.
+- In the tray, ties go first to those who were passed over, and then by house. The columns left are
+  those that someone would wait, even if the year has fewer.
+- Someone who is in the tray for being passed over, and is passed over again, takes a column that fits
+  them for the answer to both letters.
+- Someone whom a column leaves no better can give up that same week, and then sends a follow-up and a
+  cancellation. The morning's post opens five letters of each kind at first.
+- Letters and notes are worded afresh when a year is opened, so columns from before the tray have
+  complaints, the writer's new openings and the new notes too.
 - The circulation never falls below zero, and a loss beyond that isn't carried forward.
 - The first year is in the same town for everyone. Each new year has a random town, and replaces the
   old scrapbook for good. Printing it first is the only way to keep it.
@@ -139,14 +161,17 @@ neither proved nor tested.
   read gives a fresh year, and one with a draft that can't be printed opens up to that week. Either
   way the page shows a warning, and playing on replaces what couldn't be opened.
 - Saves have no version. So a change to how towns or postbags are drawn would cut saved years short,
-  which the page warns of, or change who acted in them, which it can't tell.
+  which the page warns of, or change who acted in them, which it can't tell. Each draft says whether it
+  fills the tray. A build from before the tray drops that when it saves, and the year then has no tray
+  up to that week.
 
 ## The code
 
 In site/src, `rules/` is the game, with its claims, and `words/` turns it into prose. Neither knows
 about the page. `office.stet` holds the state, and `views/` draws it. Start at `rules/column.stet`.
 
-It uses Stet's look, icons, tabs, dialogs, toasts and data table. These parts were left:
+It uses Stet's look, icons, tabs, dialogs, toasts and data table, which draws the address book and the
+tray. These parts were left:
 
 - Tooltips, since a house's card goes under the map, where it hides no neighbours.
 - Zoomable, since the point of the map is to see the whole town at once.
