@@ -21,6 +21,25 @@ holiday and a new year each clear all three.
 
 It's written in Stet, whose pages are experimental. It has only been tried in Chromium.
 
+## An open question
+
+**Should a letter be signed with a street that the pencil took out?** The ticket asked for the street
+on every letter. But it's one of the five details, and the brief says that a reader acts only when
+every printed detail fits them. A signature that put it back would have people in other streets act on
+a letter "of Church Walk", and could single out a writer who was called safe. Counting it as a detail
+would undo the pencil, and change who acted in saved years. So for now, a letter whose street was
+blurred or cut is signed with its pen name alone.
+
+## Signatures
+
+A printed letter whose street was kept is signed "— Much Provoked, of Church Walk", in the proof, the
+morning's post and the scrapbook. That goes for Cyril's columns and saved years too. It's "of" for
+every street, with ordinary capitals and no house number, and it earns no copies. A long signature may
+take a second line, but a street's name is never split.
+
+A follow-up that lists details puts a comma before the last "and" when the detail before it has a comma
+of its own: "my lodger, who neither pays nor leaves, and the person who vexes me is…".
+
 ## The pending tray
 
 The town remembers. Aunt Prudence's tray is empty in a new year, and every column, Cyril's too,
@@ -137,7 +156,8 @@ neither proved nor tested.
 - A week's three letters are about different troubles, unless advice has left the town with fewer than
   three kinds. Whoever then makes up the number keeps their place in the queue to write.
 - A detail is one of five facts: street, trade, pet, trouble, and the temper of whoever causes it. The
-  rest of a letter says nothing about its writer. With all five cut, the whole town acts.
+  rest of a letter says nothing about its writer, and its signature only repeats a street that was
+  kept. With all five cut, the whole town acts.
 - An exposed writer never gets to follow the advice, and goes half a year back in the queue to write.
 - The player's own last word, of up to 140 characters, is printed and quoted, but nobody acts on it or
   counts it as a detail.
