@@ -11,8 +11,8 @@ import ../words/follow_up { follow_up }
 import ../words/letter { letter_from }
 import ../words/remarks { takes_it_for_an_answer }
 import ./playing {
-  after_a_month_away, after_the_lodger, aim_at_miss_quill, aim_at_miss_thring, bill, flattery, job,
-  marked, open_after, open_saved, pencil, print, tea,
+  after_a_month_away, after_exposing_miss_inchbald, after_the_lodger, aim_at_miss_quill,
+  aim_at_miss_thring, bill, flattery, job, marked, open_after, open_saved, pencil, print, tea,
 }
 import ./scenery { doorstep }
 
@@ -318,4 +318,30 @@ test "a sackful of cancellations is opened a few at first, and then all of it" {
   expect gone.size > 6 and tab.texts(css(".cancellation h3")) == gone[..5]
   tab.click("Open {gone.size - 5} more letters")
   expect tab.texts(css(".cancellation h3")) == gone
+}
+
+test "a mistaken reader's list closes the lodger with a comma" {
+  tab = open_tab("/")
+  pencil(tab, ["Answer Mrs Pargeter", "Cut the trade", "Cut the pet"])
+  print(tab)
+  expect tab.has_text(
+    css(".follow-up", showing: "Mr Chudley"),
+    "I live in Church Walk, I am plagued by my lodger, who neither pays nor leaves, and the person who vexes me is dreadfully proud.",
+  )
+}
+
+test "an exposed writer's list closes the lodger with a comma, but not an admirer" {
+  tab = after_exposing_miss_inchbald()
+  expect tab.has_text(
+    css(".follow-up"),
+    "I am plagued by my lodger, who neither pays nor leaves, and the person who vexes me is painfully timid.",
+  )
+
+  for step in ["Next", "Answer Miss Jellicoe"] { tab.click(step) }
+  print(tab)
+  tab.click("Print it anyway")
+  expect tab.has_text(
+    css(".follow-up"),
+    "an admirer who will keep sending me verses and the person who vexes me is perfectly brazen.",
+  )
 }

@@ -94,6 +94,15 @@ pub const aim_at_miss_thring: List<Str> = [
   "Blur the pet",
 ]
 
+// The morning after, in that week, Miss Inchbald's letter is printed whole and exposes her.
+pub fn after_exposing_miss_inchbald() -> BrowserTab {
+  tab = after_a_month_away()
+  tab.click("Answer Miss Inchbald")
+  print(tab, manner: tea)
+  tab.click("Print it anyway")
+  tab
+}
+
 // Each row of the tray, as its name, its reason and the columns left.
 pub fn tray_shown(tab: BrowserTab) -> List<Text> {
   tab.texts(css("#tray td b, #tray td:nth-child(3)")).chunks(3).map(row => row.join(", "))

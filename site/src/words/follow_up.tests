@@ -35,6 +35,36 @@ test "a mistaken reader gives the printed details as evidence" {
   expect letters(sample_column(all_cut))[1].opening.contains("not a word that did not apply")
 }
 
+test "just a lodger or a sister is closed by a comma before the last “and”" (
+  situation: Situation,
+  draft: Draft,
+) {
+  var people = sample_town(), rng = random.new(1)
+  people[draft.writer].situation = situation
+  column = publish(1, people, draft, edit rng)
+  needs_comma = situation.trouble is :lodger | :sister
+    and draft.edits.trouble == :kept
+    and draft.edits.temper != :cut
+  for response in column.responses() {
+    if response.house == draft.writer and response.outcome != :exposed { continue }
+    opened = opening(column, response)
+
+    // A reader's first words may have an ", and" of their own, and with all cut there is no list.
+    facts = opened.cut_text("After all, ").1 else opened.cut_text("whole town that ").1 else ""
+    expect facts.contains(", and ") == needs_comma
+  }
+}
+
+test "a sister is closed by a comma too, even in a list of two" {
+  var people = sample_town(), rng = random.new(1)
+  people[0].situation.trouble = :sister
+  edits = Edits { ..all_cut, trouble: :kept, temper: :kept }
+  draft = Draft { writer: 0, edits, reply: Reply { counsel: :bill, manner: :tea } }
+  expect letters(publish(1, people, draft, edit rng))[1].opening.ends_with(
+    "After all, I am plagued by my sister, who came to stay and has taken command, and the person who vexes me is dreadfully proud. You said:"
+  )
+}
+
 test "an exposed writer never got to follow the advice" {
   [letter] = letters(sample_column(Edits {})) else panic("only the writer should reply")
   expect letter.report.starts_with("I never had the chance, as my lodger had read it")

@@ -50,12 +50,20 @@ pub table leads(topic: Topic) -> [Str; 3] {
   :temper  => ["The person who vexes me is", "I should add that my tormentor is", "The cause of all my grief is"]
 }
 
-// Joins ["a", "b", "c"] as "a, b and c".
+// Joins ["a", "b", "c"] as "a, b and c". An item with a comma of its own would run into the "and",
+// so there another comma closes it.
 pub fn in_a_list(items: [Text]) -> Text {
   last = items.last() else return ""
-  if items.size == 1 { last } else { "{items[..items.size - 1].join(", ")} and {last}" }
+  others = items[..items.size - 1]
+  before_last = others.last() else return last
+  comma = if before_last.has(',') { "," } else { "" }
+  "{others.join(", ")}{comma} and {last}"
 }
 
 expect in_a_list([]) == ""
   and in_a_list(["a"]) == "a"
   and in_a_list(["a", "b", "c"]) == "a, b and c"
+
+expect in_a_list(["a, x", "b"]) == "a, x, and b"
+  and in_a_list(["a", "b, x", "c"]) == "a, b, x, and c"
+  and in_a_list(["a, x", "b", "c, x"]) == "a, x, b and c, x"
