@@ -130,6 +130,16 @@ pub fn printed_details(writer: Situation, edits: Edits) -> List<Detail> {
   Topic.all.filter_map(topic => detail_left(writer, edits, topic))
 }
 
+// The street that a letter is signed with. It's taken from the details and not from the writer, so a
+// signature can't put back a street that was blurred or cut.
+pub fn printed_street(details: [Detail]) -> Street? {
+  for detail in details {
+    if detail is :street(street) { return street }
+  }
+
+  none
+}
+
 // The other claims about who a column fits all lean on `all_fit`. This one says what that comes to,
 // straight from the pencil's marks and two people's facts.
 pub proof fn fits_those_alike(writer: Situation, edits: Edits, reader: Situation) {

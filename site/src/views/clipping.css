@@ -3,6 +3,8 @@ header { display: flex; align-items: baseline; justify-content: space-between; g
 header span { font-size: 1.15rem; font-style: italic; font-weight: 700 }
 header small { flex: none; color: inherit; font-size: .68rem; letter-spacing: .1em; text-transform: uppercase }
 .pen-name { font-variant: small-caps }
-.printed-letter + .pen-name { white-space: nowrap }
+/* A signature moves to a line of its own before it wraps, and then wraps ahead of the street. */
+.signed { display: inline-block }
+.of-street { font-variant: normal; white-space: nowrap }
 .printed-reply { white-space: pre-wrap }
 .answer { padding-top: .4rem; border-top: 1px solid #1f1b1740 }

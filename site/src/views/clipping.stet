@@ -1,7 +1,7 @@
 // A column as it appears in the Gazette.
 import ../rules/advice { Reply }
 import ../rules/column { Column }
-import ../rules/details { Detail }
+import ../rules/details { Detail, printed_street }
 import ../words/calendar { date_of }
 import ../words/letter { Letter, letter_from }
 
@@ -20,7 +20,12 @@ pub view Clipping(week: Int, letter: Letter, details: [Detail], reply: Reply?) {
     <header><span>"Dear Aunt Prudence"</span><small>{date_of(week)}</small></header>
     <p>
       <span class="printed-letter">{letter.body(details)}</span>" "
-      <span class="pen-name">"— {letter.pen_name}"</span>
+      <span class="pen-name signed">
+        "— {letter.pen_name}"
+        if printed_street(details) is some(street) {
+          ", " <span class="of-street">"of {street.label}"</span>
+        }
+      </span>
     </p>
     <p class="answer">
       <span class="pen-name">"Prudence says: "</span>
