@@ -73,6 +73,9 @@ These are proved, for every town and every way of editing a letter:
 - **The writer is exposed when the details fit nobody else, and only then.** Nobody else is ever
   exposed, and an exposure always scores below zero.
 - **The details that go to print are just those that the pencil left,** and are true of the writer.
+- **The street in a signature gives nothing more away.** It's the writer's own when the street was
+  kept, and otherwise there's none. Everyone whom the details fit lives in that street. That the
+  clipping prints just that street is only tested.
 - **Consequences are real.** For anyone who follows the advice, the trouble goes if the counsel suits
   it, and nobody suffers if the manner suits its temper. Every week's town agrees with the column
   before. A mended trouble has gone, a worsened one stays and lowers their spirits, and whoever
@@ -138,6 +141,8 @@ These are only tested:
 - What the page draws: the letters and quotations, the map, the tray, the address book, the
   scrapbook's notes and totals, the reckoning and the chart. That includes showing no trouble that
   wasn't confided.
+- That a column has the same signature wherever it appears, and that the longest fits a phone.
+- The comma before a list's last "and".
 - That each question says what its yes will do: who is exposed, or how many columns Cyril writes, how
   many are waiting and how many begun letters will be cleared.
 - That a last word may have 140 characters, and is printed whole.

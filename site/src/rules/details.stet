@@ -130,14 +130,32 @@ pub fn printed_details(writer: Situation, edits: Edits) -> List<Detail> {
   Topic.all.filter_map(topic => detail_left(writer, edits, topic))
 }
 
-// The street that a letter is signed with. It's taken from the details and not from the writer, so a
-// signature can't put back a street that was blurred or cut.
+// The street that a letter is signed with. It's taken from the details and not from the writer, so
+// a signature can't put back a street that was blurred or cut.
 pub fn printed_street(details: [Detail]) -> Street? {
+  claim if result is some(street) {
+    details.has(:street(street))
+  } else {
+    every street: Street { not details.has(:street(street)) }
+  }
+
+  // Nobody takes a letter for their own that's signed from another street.
+  claim if result is some(street) {
+    every reader: Situation {
+      if all_fit(details, reader) { reader.street == street }
+    }
+  }
+
   for detail in details {
     if detail is :street(street) { return street }
   }
 
   none
+}
+
+pub proof fn signs_just_a_kept_street(writer: Situation, edits: Edits) {
+  claim printed_street(printed_details(writer, edits))
+    == if edits.street == :kept { some(writer.street) } else { none }
 }
 
 // The other claims about who a column fits all lean on `all_fit`. This one says what that comes to,
