@@ -65,7 +65,8 @@ and someone who gives up sends a cancellation. Neither counts as acting on the c
 
 ## The rules that it keeps
 
-These are proved, for every town and every way of editing a letter:
+These are proved, for every town and every way of editing a letter. The proofs are about the game's
+record of what happened. The wording of the letters, and what the page shows, are only tested.
 
 - **A reader takes a column personally when every printed detail fits them, and only then.** That
   means sharing each fact that was kept, and the group of each that was blurred. Each such reader is
@@ -74,55 +75,55 @@ These are proved, for every town and every way of editing a letter:
   exposed, and an exposure always scores below zero.
 - **The details that go to print are just those that the pencil left,** and are true of the writer.
 - **The street in a signature gives nothing more away.** It's the writer's own when the street was
-  kept, and otherwise there's none. Everyone whom the details fit lives in that street. That the
-  clipping prints just that street is only tested.
+  kept, and otherwise there's none. Everyone whom the details fit lives in that street.
 - **Consequences are real.** For anyone who follows the advice, the trouble goes if the counsel suits
-  it, and nobody suffers if the manner suits its temper. Every week's town agrees with the column
-  before. A mended trouble has gone, a worsened one stays and lowers their spirits, and whoever
-  inherits one has it. An exposed writer keeps theirs, in lower spirits. Other bystanders are as
-  they were.
+  it, and nobody suffers if the manner suits its temper. The next week, a trouble that was mended
+  or passed on has gone, and whoever was landed with it has it. Someone who was made worse or exposed
+  keeps their trouble, in lower spirits. Everyone else's trouble and spirits are as they were.
 - **A trouble that's passed on goes to one person at most,** a bystander who didn't have one like it.
   It leaves town only when no such person is left.
 - **The quotation in a follow-up or a complaint is exactly its column's reply:** the counsel, the manner
   and the last word.
-- **The tray starts empty, and changes only by its five rules.** Nobody is in it twice, and nobody
-  drops out except by just one of rules 1, 2 and 5. Whoever is in it again after leaving has begun a new
-  wait. A column's score is the usual one, plus 6 for each who was settled, less 8 for each who gave up.
+- **The tray starts empty, and changes only by its five rules.** They apply to every new column,
+  Cyril's too. Nobody is in the tray twice, and each who leaves does so by just one of rules 1, 2 and 5.
+  Someone who comes back begins a new wait. A column earns 6 more copies for each who was settled, and 8
+  fewer for each who gave up.
 - **The tray lists everyone who is waiting, once, with the fewest columns left first.** Each has their
-  present trouble, which they have confided. Those whom a draft is said to reach are just the others in
-  the tray whom its details fit.
-- **The tray has no say in who acts, who is exposed or what comes of the advice,** since the rules above
-  hold whoever is in it. That it changes no heir, new trouble or postbag is only tested.
-- **A draft made at the desk, or by Cyril, fills the tray,** and one that isn't marked to do so adds
-  nobody. That an older save's drafts are read as unmarked is only tested.
+  present trouble, which they have confided. A letter is said to reach someone else in the tray just
+  when its details fit them.
+- **The tray has no say in who acts, who is exposed or how the advice turns out for them.** That it has
+  none in who is landed with a trouble, which new troubles come or who writes next is only tested.
+- **A column from before there was a tray puts nobody in it.** Telling those columns apart in an older
+  save is only tested.
 - **The forecast doesn't mislead.** A writer who is called safe isn't exposed, and one who "will be
   exposed" is. It's in doubt only about readers who haven't confided, and doesn't depend on their
-  troubles. After the first week, a trouble becomes known only by a letter or a follow-up.
-- **The scrapbook keeps its columns.** Going to press adds that one column, a holiday adds the office
-  boy's up to the week of the return, and both leave the earlier ones as they were. Either does nothing
-  if the week or the town has changed since it was asked for. What they save opens as the same year.
+  troubles. After the first week, a trouble becomes known only by a letter, a follow-up or a complaint.
+- **The scrapbook keeps its columns.** Going to press adds that one column, a holiday adds Cyril's for
+  the weeks away, and both leave the earlier ones as they were. Neither does anything if the week or the
+  town has changed since it was asked for. Replaying the year from its columns gives the same year.
 - **Work stays with its letter.** Work on one letter changes no other, in that week or any other, and
   putting a letter back or picking one up changes none. Going to press and a holiday each leave no work
   on any letter. That a new year does the same, and that work outlasts a reload, are only tested.
-- **The Gazette prints no names.** The player's column is refused if a townsperson's surname was found
-  in its last word. Finding the names is only tested, and so is that the office boy uses none.
-- **A new year and a holiday each begin only after a yes.** No question's yes counts if another tab
-  changed the game while it was open. That a certain exposure asks first, and that no other column
-  does, is only tested.
+- **The player's column is refused if a townsperson's surname was found in its last word.** Finding the
+  surnames is only tested, and so is that Cyril uses none. Only a whole surname is looked for, so "the
+  Pargeters" is printed.
+- **"Begin a new year" and a holiday each go ahead only after a yes.** A yes doesn't count if another
+  tab changed the game while the question was open. That a column asks first just when it's certain to
+  expose its writer is only tested.
 - Three different people's letters wait each week, until the 52nd column ends the year, and each column
   records whose were passed over. Every trouble has some reply that suits it, and advice is remembered
   as having worked only where it suits.
 
 The proofs stop here:
 
-- They're about details and outcomes, and not about the words for them or what the page draws.
 - They take the tables as given: which group a fact is in, and which advice suits what.
 - They're about one version of the game. They don't say that a later one replays a save the same way.
-- They don't cover writing a save to the browser and reading it back, or which values the page hands
-  to the rules, such as the last word that was typed.
+- They don't cover writing a save to the browser and reading it back. A damaged save can lose columns,
+  or give way to a fresh year, with a warning but no question.
+- They don't say that the page hands the rules what the player chose or typed, such as the last word.
 - The rule about a yes relies on Stet's experimental model of a page. It doesn't say which question
   was asked, or cover two tabs that save at the same instant.
-- They don't say that a call never panics.
+- They don't say that the game never stops with an error.
 
 These are only tested:
 
@@ -134,7 +135,8 @@ These are only tested:
 - **Nobody forgets the letter that they've just sent.** A mistaken reader whose own letter was passed
   over that week opens by taking the column for the answer to it. One who is in the tray for being
   passed over takes it for their answer come at last, and gives the letter's date. No other mistaken
-  reader does either, and two in one week use different words.
+  reader does either, and two in one week use different words. This isn't tested of complaints or
+  cancellations, where REVIEWS.md found slips.
 - **Saved years still open.** Three finished saves from the first version, and twenty more years of
   random play, have to give the same columns as they did then. See `rules/saved_years.tests`. Older
   saves also keep a name that was printed, a half-written reply, and their circulation.
