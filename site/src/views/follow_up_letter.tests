@@ -1,0 +1,76 @@
+import test_tabs { BrowserTab, css, open_tab }
+import ../words/remarks { takes_it_for_an_answer }
+import ./playing { after_a_month_away, pencil, print, take_holiday, tea }
+
+with test_tabs
+
+const cake = "Bake them a cake."
+
+const cut_everything: List<Str> = [
+  "Cut the street", "Cut the trade", "Cut the pet", "Cut the trouble", "Cut the temper",
+]
+
+// The first paragraph of this person's follow-up, complaint or cancellation.
+fn opening(tab: BrowserTab, kind: Str, name: Str) -> Text {
+  at = tab.texts(css(".{kind} h3")).find(name) else panic("{name} sent no {kind}")
+  tab.texts(css(".{kind} header + p"))[at]
+}
+
+// The scrapbook, once Cyril has written the whole of the first town's year.
+fn cyrils_scrapbook() -> BrowserTab {
+  tab = open_tab("/")
+  take_holiday(tab, "For the rest of the year")
+  tab.click("Scrapbook")
+  tab
+}
+
+fn opening_in_week(tab: BrowserTab, week: Int, kind: Str, name: Str) -> Text {
+  tab.click("Read the replies to week {week}")
+  opened = opening(tab, kind, name)
+  tab.click("Close")
+  opened
+}
+
+test "someone who is answered and gives up in one week says that the answer did no good" {
+  tab = after_a_month_away()
+  pencil(tab, ["Answer Miss Lovibond", "Cut the trade", "Cut the pet", "Cut the trouble"])
+  print(tab, counsel: cake, manner: tea)
+  expect tab.texts(css(".circulation")) == ["515"]
+  expect tab.has_text(css(".follow-up", showing: "Miss Thring"), "no better")
+  expect opening(tab, "follow-up", "Miss Thring").contains("my letter of 1 January, and at last")
+
+  cancelled = opening(tab, "cancellation", "Miss Thring")
+  expect cancelled.contains(" 1 January") and cancelled.contains("did no good")
+  expect not cancelled.contains("unanswered")
+  expect opening(tab, "cancellation", "Mrs Pargeter")
+    .starts_with("My letter of 1 January went unanswered")
+}
+
+test "someone who has had their answer takes the next column for a further one" {
+  tab = open_tab("/")
+  pencil(tab, ["Answer Mrs Pargeter"] + cut_everything)
+  print(tab, counsel: cake, manner: tea)
+  tab.click("Open 35 more letters")
+  expect takes_it_for_an_answer(opening(tab, "follow-up", "Miss Thring"))
+
+  pencil(tab, ["Next", "Answer Mrs Dimmock"] + cut_everything)
+  print(tab, counsel: cake, manner: tea)
+  tab.click("Open 35 more letters")
+  opened = opening(tab, "follow-up", "Miss Thring")
+  expect opened.contains("further answer") and opened.contains("my letter of 1 January")
+  expect not opened.contains("at last")
+}
+
+test "a cancellation remembers the advice that its sender took weeks before" {
+  set_time_limit(2m)
+  tab = cyrils_scrapbook()
+  expect takes_it_for_an_answer(opening_in_week(tab, 34, "follow-up", "Mrs Dimmock"))
+  answered = opening_in_week(tab, 38, "cancellation", "Mrs Dimmock")
+  expect answered.contains(" 20 August") and answered.contains("did no good")
+  expect not answered.contains("unanswered")
+
+  expect opening_in_week(tab, 10, "follow-up", "Miss Inchbald").ends_with("You said:")
+  landed = opening_in_week(tab, 13, "cancellation", "Miss Inchbald")
+  expect landed.contains(" 26 February") and landed.contains("Mr Kettleby’s ladder-borrower")
+  expect landed.contains("did no good") and not landed.contains("waited ever since")
+}
