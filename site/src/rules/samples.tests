@@ -62,11 +62,19 @@ pub fn sample_column(edits: Edits, own_words: Str = "") -> Column {
 pub const only_baker = Edits { ..all_cut, trade: :kept }
 
 // A year in which every choice is made at random.
-pub fn a_year_of_play(seed: Int) -> Year {
+pub fn a_year_of_play(seed: Int) -> Year { a_year_of(Treatment.all, seed) }
+
+// That year, and one in which so much is cut that people act again and again, and may be back in
+// the postbag while they're still in the tray.
+pub fn quiet_and_busy_years(seed: Int) -> List<Year> {
+  [a_year_of_play(seed), a_year_of([:blurred, :cut, :cut, :cut], seed)]
+}
+
+fn a_year_of(treatments: [Treatment], seed: Int) -> Year {
   var rng = random.new(seed), year = Year(seed)
   while not year.is_over() {
     var edits = Edits {}
-    for topic in Topic.all { edits.set(topic, pick(edit rng, Treatment.all)) }
+    for topic in Topic.all { edits.set(topic, pick(edit rng, treatments)) }
     reply = Reply { counsel: pick(edit rng, Counsel.all), manner: pick(edit rng, Manner.all) }
     writer = pick(edit rng, year.postbag.sorted())
     draft = Draft { writer, edits, reply, fills_tray: true }

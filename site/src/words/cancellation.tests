@@ -1,25 +1,42 @@
-import ../rules/samples { a_year_of_play }
-import ./phrases { troubles_in }
+import ../rules/samples { a_year_of_play, quiet_and_busy_years }
+import ./phrases { mentions, troubles_in }
 
-// This looks back four columns, to see what was done to them then.
-test "a cancellation says why its sender waited, and since when" (seed: Int) {
-  columns = a_year_of_play(seed).columns
-  for at, column in columns {
-    for house in leavers(column, :gave_up) {
-      (letter, cause) = (cancellation(column, house), columns[at - 4])
-      expect letter.notice.contains("cancel") and letter.reason.contains(" {date_of(cause.week)}")
+// Each of these says that no advice has come.
+const neglect_cues: List<Str> = [
+  "went unanswered", "waited ever since", "left me to it", "no remedy has followed",
+  "nobody has called", "left the matter",
+]
 
-      said = ["went unanswered", "worse", "landed"].filter(cue => letter.reason.contains(cue))
-      named = column.town.map(person => person.name()).filter(name => letter.reason.contains(name))
-      if cause.roles[house] is :inherited(from) {
-        expect said == ["landed"] and named == [cause.town[from].name()]
-        expect troubles_in(letter.reason) == [cause.town[from].situation.trouble]
-      } else if cause.roles[house] == :took_personally(:worsened) {
-        expect said == ["worse"] and named.is_empty()
-        expect troubles_in(letter.reason) == [cause.town[house].situation.trouble]
-      } else {
-        expect said == ["went unanswered"] and named.is_empty() and cause.passed_over.has(house)
-      }
+// This looks back four columns, to see what was done to them then and what they have done since.
+fn expect_true_cancellation(columns: [Column], at: Int, house: House) {
+  (column, cause) = (columns[at], columns[at - 4])
+  letter = cancellation(column, house)
+  expect letter.notice.contains("cancel") and letter.reason.contains(" {date_of(cause.week)}")
+
+  // The column that passed someone over can be their answer, but the one that harmed them can't.
+  from_week = if cause.roles[house].is_harmed() { at - 3 } else { at - 4 }
+  has_had_advice = columns[from_week..=at].any(other => other.roles[house] is :took_personally(_))
+  expect mentions(letter.reason, neglect_cues) == not has_had_advice
+  expect letter.reason.contains("did no good") == has_had_advice
+
+  said = ["answer", "worse", "landed"].filter(cue => letter.reason.contains(cue))
+  named = column.town.map(person => person.name()).filter(name => letter.reason.contains(name))
+  if cause.roles[house] is :inherited(from) {
+    expect said == ["landed"] and named == [cause.town[from].name()]
+    expect troubles_in(letter.reason) == [cause.town[from].situation.trouble]
+  } else if cause.roles[house] == :took_personally(:worsened) {
+    expect said == ["worse"] and named.is_empty()
+    expect troubles_in(letter.reason) == [cause.town[house].situation.trouble]
+  } else {
+    expect said == ["answer"] and named.is_empty() and cause.passed_over.has(house)
+    expect letter.reason.contains("went unanswered") == not has_had_advice
+  }
+}
+
+test "a cancellation says why its sender waited, since when, and whether advice came" (seed: Int) {
+  for year in quiet_and_busy_years(seed) {
+    for at, column in year.columns {
+      for house in leavers(column, :gave_up) { expect_true_cancellation(year.columns, at, house) }
     }
   }
 }

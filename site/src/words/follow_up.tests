@@ -3,7 +3,9 @@ import ../rules/advice { Counsel, Outcome, Reply }
 import ../rules/column { Draft, publish }
 import ../rules/details { Edits }
 import ../rules/facts { Pet, Situation, Trouble }
-import ../rules/samples { a_year_of_play, all_cut, only_baker, sample_column, sample_town }
+import ../rules/samples {
+  a_year_of_play, quiet_and_busy_years, all_cut, only_baker, sample_column, sample_town,
+}
 import ../rules/saved_years { office_boy, one_exposure, reopened, two_troubles }
 import ../rules/town { generate }
 import ../rules/year { Year }
@@ -201,10 +203,13 @@ test "a reader's evidence is each printed detail, and is true of them" (seed: In
 }
 
 // Plays the year again, to see whose letters were waiting, in the postbag or in the tray, when each
-// column was written.
+// column was written, and who had already written to say that theirs was answered.
 fn expect_letters_remembered(played: Year) {
-  var year = Year(played.seed)
+  var year = Year(played.seed), answered = Set<House>()
   for column in played.columns {
+    // Whoever has left the tray, or is now in it for another reason, has no letter waiting there.
+    answered.retain(house => year.tray[house]?.grievance == :passed_over)
+
     var first_sentences = Set<Text>()
     for response in column.responses() {
       opened = follow_up(column, response).opening
@@ -212,8 +217,13 @@ fn expect_letters_remembered(played: Year) {
       wait = year.tray[response.house]
       is_overdue = wait?.grievance == :passed_over and response.house != column.draft.writer
       expect takes_it_for_an_answer(opened) == (is_passed_over or is_overdue)
-      expect opened.contains(" at last") == is_overdue
+      expect opened.contains(" at last") == (is_overdue and not answered.has(response.house))
+      expect opened.contains("further answer") == (is_overdue and answered.has(response.house))
       expect opened.contains("I have just posted") == (is_passed_over and is_overdue)
+      if takes_it_for_an_answer(opened) or response.house == column.draft.writer {
+        answered.add(response.house)
+      }
+
       if not is_passed_over and not is_overdue { continue }
 
       if is_overdue and wait is some(waited) {
@@ -231,8 +241,10 @@ fn expect_letters_remembered(played: Year) {
   }
 }
 
-test "just those with an unanswered letter take a column for their answer" (seed: Int) {
-  expect_letters_remembered(a_year_of_play(seed))
+test "just those with a letter waiting take a column for its answer, and “at last” only once" (
+  seed: Int,
+) {
+  for year in quiet_and_busy_years(seed) { expect_letters_remembered(year) }
 }
 
 test "they do in a year that was saved by the first version too" {
