@@ -63,6 +63,21 @@ The tray lies under the letters, and the map marks its houses. As the pencil mov
 everyone else in it whom the draft would reach. Someone who is landed with a trouble sends a complaint,
 and someone who gives up sends a cancellation. Neither counts as acting on the column.
 
+## What people remember
+
+No letter denies what its sender did or reported that year. A letter goes by the columns up to its own,
+so it reads the same however many follow it.
+
+- A mistaken reader whose own letter was passed over that week takes the column for the answer to it.
+- One who is in the tray for being passed over gives that letter's date. They take the column for their
+  answer come "at last", or for a further answer if they've had one.
+- Someone who gives up after acting on a column while they waited says that it did no good. Those who
+  have had nothing say so. The column that passed someone over counts, but not the one that harmed them.
+- A cancellation gives the date on which the wait began: that of the letter, or of the harm. So someone
+  whose answer made things worse cancels over that column.
+- Someone who writes again while waiting as passed over, and is printed, has had an answer to the
+  earlier letter too, since both are about one trouble.
+
 ## The rules that it keeps
 
 These are proved, for every town and every way of editing a letter. The proofs are about the game's
@@ -132,11 +147,8 @@ These are only tested:
   and every follow-up tells of the advice that was given, how it was taken, the outcome and the heir.
   Complaints, cancellations and the maxims are read the same way. The tests go by cue words, so they'd
   miss a rewrite that kept the cue and changed the sense. A new sentence needs a new cue.
-- **Nobody forgets the letter that they've just sent.** A mistaken reader whose own letter was passed
-  over that week opens by taking the column for the answer to it. One who is in the tray for being
-  passed over takes it for their answer come at last, and gives the letter's date. No other mistaken
-  reader does either, and two in one week use different words. This isn't tested of complaints or
-  cancellations, where REVIEWS.md found slips.
+- **The letters keep to "What people remember",** over random years and by cue words. No other mistaken
+  reader takes a column for an answer, and two who do in one week use different words.
 - **Saved years still open.** Three finished saves from the first version, and twenty more years of
   random play, have to give the same columns as they did then. See `rules/saved_years.tests`. Older
   saves also keep a name that was printed, a half-written reply, and their circulation.

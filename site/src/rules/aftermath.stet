@@ -4,7 +4,8 @@ import random { Rng }
 import ./advice { Outcome }
 import ./column { Column, Role }
 import ./facts { Situation, Temper, Trouble }
-import ./town { Person, Town, houses, pick, town_size }
+import ./past { past_after }
+import ./town { House, Person, Town, houses, pick, town_size }
 
 pub fn town_after(column: Column, edit rng: Rng) -> Town {
   claim every house in 0..town_size {
@@ -17,7 +18,8 @@ pub fn town_after(column: Column, edit rng: Rng) -> Town {
 
   var people = List<Person>()
   for house in 0..town_size {
-    people.push(person_after(column.town[house], column.roles[house], column.town, edit rng))
+    person = person_after(column.town[house], column.roles[house], column.town, edit rng)
+    people.push(Person { ..person, past: past_after(column, House(house)) })
   }
 
   people

@@ -2,6 +2,7 @@
 import random { Rng }
 import unicode
 import ./facts { Pet, Situation, Street, Temper, Trade, Trouble }
+import ./past { Past }
 
 pub const houses_per_street = 10
 pub const town_size = 40
@@ -28,6 +29,7 @@ pub data Person {
   spirits: Int = 0,
   // Whether Aunt Prudence has been told of the present trouble.
   is_trouble_known: Bool = false,
+  past: Past = Past {},
 }
 
 pub type Town = List<Person> where it.size == town_size

@@ -1,7 +1,8 @@
 // The letter from someone who has given up waiting.
 import ../rules/column { Column }
+import ../rules/past { past_after }
 import ../rules/town { House }
-import ../rules/tray { leavers }
+import ../rules/tray { Wait, leavers }
 import ./calendar { date_of }
 import ./follow_up { in_turn }
 
@@ -10,8 +11,23 @@ pub data Cancellation { notice: Text, reason: Text, closing: Text }
 pub fn cancellation(column: Column, house: House) -> Cancellation {
   wait = column.tray[house] else panic("only someone in the tray can give up")
   turn = column.week + leavers(column, :gave_up).count(other => other < house)
+  reasons = if past_after(column, house).has_had_advice(wait) {
+    disappointments(column, house, wait)
+  } else {
+    neglects(column, house, wait)
+  }
+
+  Cancellation {
+    notice: in_turn(notices, turn),
+    reason: in_turn(reasons, turn),
+    closing: in_turn(closings, turn),
+  }
+}
+
+// These are for someone who has had nothing while they waited.
+fn neglects(column: Column, house: House, wait: Wait) -> List<Text> {
   (date, trouble) = (date_of(wait.since), column.town[house].situation.trouble.label)
-  reasons: List<Text> = match wait.grievance {
+  match wait.grievance {
     :passed_over => [
       "My letter of {date} went unanswered, and I had used the good stamp.",
       "My letter of {date} went unanswered, though you found room for everybody else’s.",
@@ -31,11 +47,30 @@ pub fn cancellation(column: Column, house: House) -> Cancellation {
       ]
     }
   }
+}
 
-  Cancellation {
-    notice: in_turn(notices, turn),
-    reason: in_turn(reasons, turn),
-    closing: in_turn(closings, turn),
+// These are for someone who has acted on a column while they waited, and was no better for it.
+fn disappointments(column: Column, house: House, wait: Wait) -> List<Text> {
+  (date, trouble) = (date_of(wait.since), column.town[house].situation.trouble.label)
+  match wait.grievance {
+    :passed_over => [
+      "The answer to my letter of {date} did no good, and I had used the good stamp.",
+      "I have tried your answer to my letter of {date}, and it did no good. I hope that everybody else’s was better.",
+      "Your answer to my letter of {date} did no good, though it is now propping up a table.",
+    ]
+    :made_worse => [
+      "Your column of {date} made things worse with my {trouble}, and the advice that I have taken since did no good.",
+      "Matters with my {trouble} have been worse since I took your advice of {date}. Like a fool I took some more, and it did no good.",
+      "I did as you said on {date}, my {trouble} has been worse ever since, and the remedy that followed did no good.",
+    ]
+    :landed(from) => {
+      giver = column.town[from].name()
+      [
+        "Your column of {date} landed me with {giver}’s {trouble}, and the advice that you have given since did no good.",
+        "I was landed with {giver}’s {trouble} on {date}. I have since tried your advice, in case it was my turn, and it did no good.",
+        "On {date} you landed me with {giver}’s {trouble}, and the instructions that came later did no good.",
+      ]
+    }
   }
 }
 

@@ -4,11 +4,12 @@ import ../rules/column { Column, Response }
 import ../rules/details { Detail }
 import ../rules/facts { Temper }
 import ../rules/town { House }
+import ../rules/tray { Wait }
 import ./calendar { date_of }
 import ./phrases { in_a_list, leads, phrase }
 import ./remarks {
-  acknowledgements, belated_thanks, closings, culprit, departure, disgrace, postscripts, receptions,
-  recognitions, second_letter, stalemates, thanks_for_printing,
+  acknowledgements, belated_thanks, closings, culprit, departure, disgrace, further_thanks,
+  postscripts, receptions, recognitions, second_letter, stalemates, thanks_for_printing,
 }
 import ./stories { story }
 
@@ -57,10 +58,15 @@ fn opening(column: Column, response: Response) -> Text {
 // How a mistaken reader accounts for being in the paper.
 fn recognition(column: Column, response: Response) -> Text {
   has_just_written = column.passed_over.has(response.house)
-  if unanswered_since(column, response.house) is some(week) {
+  if wait_for_answer(column, response.house) is some(wait) {
+    date = date_of(wait.since)
     thanks = in_turn(
-      belated_thanks(date_of(week)),
-      turn_among(column, response, other => unanswered_since(column, other.house) is not none),
+      if response.person.past.has_had_advice(wait) {
+        further_thanks(date)
+      } else {
+        belated_thanks(date)
+      },
+      turn_among(column, response, other => wait_for_answer(column, other.house) is not none),
     )
     if has_just_written { "{thanks} {second_letter}" } else { thanks }
   } else if has_just_written {
@@ -73,13 +79,9 @@ fn recognition(column: Column, response: Response) -> Text {
   }
 }
 
-fn unanswered_since(column: Column, house: House) -> Int? {
+fn wait_for_answer(column: Column, house: House) -> Wait? {
   wait = try column.tray[house]
-  if wait.grievance == :passed_over and house != column.draft.writer {
-    some(wait.since)
-  } else {
-    none
-  }
+  if wait.grievance == :passed_over and house != column.draft.writer { some(wait) } else { none }
 }
 
 fn clause(detail: Detail) -> Text {

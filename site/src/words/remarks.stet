@@ -50,6 +50,20 @@ pub fn belated_thanks(date: Str) -> List<Text> {
   ]
 }
 
+// These take their place once that reader has had an answer.
+pub fn further_thanks(date: Str) -> List<Text> {
+  [
+    "So here is a further answer to my letter of {date}.",
+    "I had not expected to hear from you again, and now you send a further answer to my letter of {date}.",
+    "Thank you for going to the trouble of a further answer to my letter of {date}.",
+    "I see that my letter of {date} has been preying on your mind, for here is a further answer.",
+    "I take this further answer to my letter of {date} as an apology.",
+    "They tell me that nobody gets a further answer, but they have not read my letter of {date}.",
+    "You have evidently had second thoughts about my letter of {date}, to give it a further answer.",
+    "A further answer to my letter of {date}, and all for the one stamp.",
+  ]
+}
+
 // One of them may have been passed over again that very week.
 pub const second_letter = "It will do for the one that I have just posted, too."
 

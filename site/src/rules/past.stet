@@ -1,0 +1,23 @@
+// What each person has had to do with the column this year, which their letters mustn't deny. It's
+// worked out from the columns' roles, and has no say in them.
+import ./column { Column }
+import ./town { House }
+import ./tray { Wait }
+
+pub data Past {
+  // The week of the latest column that they acted on.
+  last_acted: Int? = none,
+}
+
+// A column's town has each person's past as it was that morning. This adds the column itself.
+pub fn past_after(column: Column, house: House) -> Past {
+  (before, role) = (column.town[house].past, column.roles[house])
+  Past { last_acted: if role is :took_personally(_) { some(column.week) } else { before.last_acted } }
+}
+
+// The column that passed someone over can be their answer, but the one that harmed them is what
+// they're waiting to have put right.
+pub fn Past.has_had_advice(self, wait: Wait) -> Bool {
+  week = @last_acted else return false
+  if wait.grievance == :passed_over { week >= wait.since } else { week > wait.since }
+}
