@@ -5,6 +5,7 @@ import ./playing { after_a_month_away, pencil, print, take_holiday, tea }
 with test_tabs
 
 const cake = "Bake them a cake."
+const seaside = "Go to the seaside until Thursday."
 
 const cut_everything: List<Str> = [
   "Cut the street", "Cut the trade", "Cut the pet", "Cut the trouble", "Cut the temper",
@@ -73,4 +74,21 @@ test "a cancellation remembers the advice that its sender took weeks before" {
   landed = opening_in_week(tab, 13, "cancellation", "Miss Inchbald")
   expect landed.contains(" 26 February") and landed.contains("Mr Kettleby’s ladder-borrower")
   expect landed.contains("did no good") and not landed.contains("waited ever since")
+}
+
+test "someone who has just asked for advice doesn't complain that she never asked" {
+  tab = open_tab("/")
+  pencil(tab, ["Answer Mrs Pargeter"] + cut_everything[..4])
+  print(tab, counsel: seaside, manner: tea)
+  expect tab.texts(css(".circulation")) == ["454"]
+  opened = opening(tab, "complaint", "Miss Thring")
+  expect opened.contains("Mrs Blenkin") and not opened.contains("never asked")
+  expect tab.has_text(css(".complaint", showing: "Miss Thring"), "{seaside} {tea}")
+}
+
+test "people remember being in print, and being made worse, months later" {
+  set_time_limit(2m)
+  tab = cyrils_scrapbook()
+  expect not opening_in_week(tab, 9, "follow-up", "Miss Lovibond").contains("not remember writing")
+  expect not opening_in_week(tab, 21, "complaint", "Mrs Eames").contains("harmless")
 }
