@@ -250,3 +250,13 @@ test "just those with a letter waiting take a column for its answer, and “at l
 test "they do in a year that was saved by the first version too" {
   for save in [one_exposure, office_boy, two_troubles] { expect_letters_remembered(reopened(save)) }
 }
+
+test "eleven readers running know themselves in different words, whatever their pasts" (seed: Int) {
+  for column in quiet_and_busy_years(seed).flat_map(year => year.columns) {
+    // The writer takes a turn too, and so do those who take the column for their answer.
+    said = column.responses()
+      .sorted_by(response => response.house)
+      .map(response => opening(column, response))
+    for batch in said.chunks(11) { expect Set.of(batch).size == batch.size }
+  }
+}
