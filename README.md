@@ -68,6 +68,11 @@ and someone who gives up sends a cancellation. Neither counts as acting on the c
 No letter denies what its sender did or reported that year. A letter goes by the columns up to its own,
 so it reads the same however many follow it.
 
+- Nobody who has sent a letter speaks as if they had never written or asked. One in the postbag counts,
+  printed or not, and so does a follow-up or a complaint. That goes for their next letter in the postbag
+  too, though it doesn't say that they've written before, which would be one more detail.
+- Nobody whom an earlier column made worse, exposed or landed with a trouble says that they thought it
+  harmless.
 - A mistaken reader whose own letter was passed over that week takes the column for the answer to it.
 - One who is in the tray for being passed over gives that letter's date. They take the column for their
   answer come "at last", or for a further answer if they've had one.

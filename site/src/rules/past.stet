@@ -5,6 +5,10 @@ import ./town { House }
 import ./tray { Wait }
 
 pub data Past {
+  // Whether they've sent any letter: one for the postbag, a follow-up or a complaint.
+  has_written: Bool = false,
+  // Whether a column has made them worse, exposed them or landed them with a trouble.
+  has_suffered: Bool = false,
   // The week of the latest column that they acted on.
   last_acted: Int? = none,
 }
@@ -12,7 +16,11 @@ pub data Past {
 // A column's town has each person's past as it was that morning. This adds the column itself.
 pub fn past_after(column: Column, house: House) -> Past {
   (before, role) = (column.town[house].past, column.roles[house])
-  Past { last_acted: if role is :took_personally(_) { some(column.week) } else { before.last_acted } }
+  Past {
+    has_written: before.has_written or role != :bystander or column.passed_over.has(house),
+    has_suffered: before.has_suffered or role.is_harmed() or role == :took_personally(:exposed),
+    last_acted: if role is :took_personally(_) { some(column.week) } else { before.last_acted },
+  }
 }
 
 // The column that passed someone over can be their answer, but the one that harmed them is what

@@ -75,7 +75,7 @@ fn recognition(column: Column, response: Response) -> Text {
       turn_among(column, response, other => column.passed_over.has(other.house)),
     )
   } else {
-    in_turn(recognitions, turn_among(column, response, _ => true))
+    in_turn(recognitions(response.person.past.has_written), turn_among(column, response, _ => true))
   }
 }
 

@@ -15,26 +15,29 @@ pub data Letter {
   postscript: Text,
 }
 
-const openings: List<Text> = [
-  "I am not one to complain.",
-  "I have begun this letter four times.",
-  "I never thought that I should write to a newspaper.",
-  "I have nobody else to turn to.",
-  "You will think me foolish.",
-  "I have read your column for years, purely out of interest.",
-  "Matters have come to a head.",
-  "I shall be brief, as I am upset.",
-  "I have tried counting to ten.",
-  "I am told that I have the patience of a saint.",
-  "I ask on nobody’s behalf but my own.",
-  "Please do not think me bitter.",
-  "It is three in the morning.",
-  "I was brought up not to make a fuss.",
-  "I have prayed about this, and am now trying you.",
-  "I am generally thought to be easy-going.",
-  "Something has got to be done.",
-  "Forgive the blots.",
-]
+// Someone who has written before doesn't deny it, but doesn't give it away in print either.
+fn openings(has_written: Bool) -> List<Text> {
+  [
+    "I am not one to complain.",
+    "I have begun this letter four times.",
+    if has_written { "I take up my pen with a heavy heart." } else { "I never thought that I should write to a newspaper." },
+    "I have nobody else to turn to.",
+    "You will think me foolish.",
+    if has_written { "I have read your column for years, whatever people say." } else { "I have read your column for years, purely out of interest." },
+    "Matters have come to a head.",
+    "I shall be brief, as I am upset.",
+    "I have tried counting to ten.",
+    "I am told that I have the patience of a saint.",
+    "I ask on nobody’s behalf but my own.",
+    "Please do not think me bitter.",
+    "It is three in the morning.",
+    "I was brought up not to make a fuss.",
+    "I have prayed about this, and am now trying you.",
+    "I am generally thought to be easy-going.",
+    "Something has got to be done.",
+    "Forgive the blots.",
+  ]
+}
 
 const questions: List<Text> = [
   "What am I to do?",
@@ -118,7 +121,7 @@ table postscripts(trouble: Trouble) -> [Str; 5] {
 pub fn letter_from(writer: Person, week: Int) -> Letter {
   var rng = random.stream(writer.looks, week)
   Letter {
-    opening: pick(edit rng, openings),
+    opening: pick(edit rng, openings(writer.past.has_written)),
     leads: Topic.all.map(topic => Text(pick(edit rng, leads(topic)))),
     question: pick(edit rng, questions),
     pen_name: pick(edit rng, pen_names),

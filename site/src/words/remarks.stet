@@ -2,19 +2,35 @@
 import ../rules/advice { Manner, Outcome }
 import ../rules/facts { Pet, Temper, Trouble }
 
-pub const recognitions: List<Text> = [
-  "I do not remember writing to you, but I knew myself at once.",
-  "Somebody has written to you on my behalf, and I can guess who.",
-  "You changed the name, but you did not fool me.",
-  "I read your column and had to sit down. How did you know?",
-  "I had been meaning to write, and it seems that I did.",
-  "It was tactful of you to pretend that the letter came from someone else.",
-  "I dropped my toast when I saw my own life in the Gazette.",
-  "I must have written in my sleep.",
-  "I shall not ask who told you.",
-  "It is a strange thing to open the paper and meet oneself.",
-  "I had thought that nobody had noticed.",
-]
+// Each remark that only a stranger could make has another in its place, for someone who has written.
+pub table recognitions(has_written: Bool) -> List<Text> {
+  false => [
+    "I do not remember writing to you, but I knew myself at once.",
+    "Somebody has written to you on my behalf, and I can guess who.",
+    "You changed the name, but you did not fool me.",
+    "I read your column and had to sit down. How did you know?",
+    "I had been meaning to write, and it seems that I did.",
+    "It was tactful of you to pretend that the letter came from someone else.",
+    "I dropped my toast when I saw my own life in the Gazette.",
+    "I must have written in my sleep.",
+    "I shall not ask who told you.",
+    "It is a strange thing to open the paper and meet oneself.",
+    "I had thought that nobody had noticed.",
+  ]
+  true  => [
+    "You will know my handwriting by now, and I knew myself at once.",
+    "Somebody has been copying my style, and I can guess who.",
+    "You changed the name, but you did not fool me.",
+    "I read your column and had to sit down. There I was, to the life.",
+    "I had wondered whether to trouble you again, and you have saved me the stamp.",
+    "It was tactful of you to pretend that the letter came from someone else.",
+    "I dropped my toast when I saw my own life in the Gazette.",
+    "I see that you have kept me on file.",
+    "Here I am again, and I shall not pretend to be surprised.",
+    "It is a strange thing to open the paper and meet oneself.",
+    "I might have known that you would be keeping an eye on me.",
+  ]
+}
 
 // These are for the real writer, so long as they weren't exposed.
 pub const thanks_for_printing: List<Text> = [
