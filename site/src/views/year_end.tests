@@ -102,6 +102,16 @@ test "the reckoning counts the settled and those who gave up" {
   ]
 }
 
+test "the third prize is for a column that was followed, whatever its readers' troubles were" {
+  tab = open_tab("/")
+  take_holiday(tab, "For the rest of the year")
+  tab.click("Next")
+  expect tab.texts(css(".reckoning li:nth-child(3) :is(h3, p)")) == [
+    "Most widely followed column",
+    "Mrs Pargeter was in print on 15 October, and 7 other readers acted.",
+  ]
+}
+
 test "a year that was finished before there was a tray has nobody to count" {
   tab = open_saved(a_year_away)
   tab.click("Next")
