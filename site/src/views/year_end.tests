@@ -1,11 +1,12 @@
 import json
 import test_tabs { BrowserTab, css, open_tab }
 import ../rules/advice { Reply }
-import ../rules/column { Draft }
+import ../rules/column { Column, Draft }
 import ../rules/details { Edits }
 import ../rules/game { Game }
 import ../rules/saved_years { a_year_away }
-import ../rules/year { Issue, Year }
+import ../rules/town { houses }
+import ../rules/year { Issue, Year, replay }
 import ./playing { open_after, open_saved, take_holiday }
 
 with test_tabs
@@ -110,6 +111,63 @@ test "the third prize is for a column that was followed, whatever its readers' t
     "Most widely followed column",
     "Mrs Pargeter was in print on 15 October, and 7 other readers acted.",
   ]
+}
+
+// Each entrant's name and score, by the plain meaning of a prize's title. A new title needs an arm.
+fn scores_for(title: Str, columns: [Column]) -> List<(Text, Int)> {
+  match title {
+    "Most suggestible" => houses().map(
+      house => (
+        columns[0].town[house].name(),
+        Int(
+          columns.count(
+            column => house != column.draft.writer and column.roles[house] is :took_personally(_)
+          )
+        ),
+      )
+    )
+    "Most put upon" => houses().map(
+      house => (
+        columns[0].town[house].name(),
+        Int(
+          columns.count(
+            column => column.roles[house] is :took_personally(:worsened) | :inherited(_)
+          )
+        ),
+      )
+    )
+    "Most widely followed column" => columns.map(
+      column => (
+        column.writer().name(),
+        Int(column.roles.count(role => role is :took_personally(_))),
+      )
+    )
+    "Most widely shared trouble" => columns.map(
+      column => (
+        column.writer().name(),
+        Int(
+          column.responses()
+            .count(reader => reader.person.situation.trouble == column.writer().situation.trouble)
+        ),
+      )
+    )
+    else => panic("nobody has said what “{title}” means")
+  }
+}
+
+test "each prize goes to someone of whom its title is true" {
+  set_time_limit(2m)
+  var game = Game(seed: each(1..=6))
+  expect game.take_holiday(Issue { seed: game.seed, week: 1 }, 53)
+  (tab, columns) = (open_saved(json.encode(game)), replay(game.seed, game.drafts).columns)
+  tab.click("Next")
+  prizes = tab.texts(css(".reckoning li :is(h3, b)"))
+  expect prizes.size == 6
+  for prize in prizes.chunks(2) {
+    scores = scores_for(prize[0], columns)
+    best = scores.map(score => score.1).max()
+    expect scores.filter(score => score.1 == best).map(score => score.0).has(prize[1])
+  }
 }
 
 test "a year that was finished before there was a tray has nobody to count" {
