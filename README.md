@@ -165,7 +165,8 @@ These are only tested:
 - That each question says what its yes will do: who is exposed, or how many columns Cyril writes, how
   many are waiting and how many begun letters will be cleared.
 - That a last word may have 140 characters, and is printed whole.
-- The usual scores and the prizes, and that each week's sales add up to the change in circulation.
+- The usual scores, the prizes and their titles, and that each week's sales add up to the change in
+  circulation.
 - Whose letters come each week, and what the office boy writes.
 - Saving, including the warning about a damaged save, full storage and a second tab.
 - Using the map by keyboard, and fitting a phone.

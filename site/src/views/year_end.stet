@@ -45,7 +45,7 @@ pub view YearEnd() {
           }
           if most_followed(@columns) is some(column) {
             winner = Winner { house: column.draft.writer, times: column.mistaken_readers().size }
-            <Prize title="Most widely shared trouble" winner={winner}>
+            <Prize title="Most widely followed column" winner={winner}>
               "was in print on {date_of(column.week)}, and {winner.times.with_noun("other reader", "other readers")} acted."
             </Prize>
           }

@@ -142,15 +142,6 @@ fn scores_for(title: Str, columns: [Column]) -> List<(Text, Int)> {
         Int(column.roles.count(role => role is :took_personally(_))),
       )
     )
-    "Most widely shared trouble" => columns.map(
-      column => (
-        column.writer().name(),
-        Int(
-          column.responses()
-            .count(reader => reader.person.situation.trouble == column.writer().situation.trouble)
-        ),
-      )
-    )
     else => panic("nobody has said what “{title}” means")
   }
 }
