@@ -92,3 +92,18 @@ test "people remember being in print, and being made worse, months later" {
   expect not opening_in_week(tab, 9, "follow-up", "Miss Lovibond").contains("not remember writing")
   expect not opening_in_week(tab, 21, "complaint", "Mrs Eames").contains("harmless")
 }
+
+// A name that takes a third line has been broken in the middle.
+const two_lines_of_a_name = 50.0
+
+test "on a small phone, the scrapbook's replies keep each surname on one line" {
+  set_time_limit(2m)
+  tab = open_tab("/")
+  tab.resize(320, 700)
+  pencil(tab, ["Answer Mrs Pargeter", "Cut the trade", "Cut the pet"])
+  print(tab, counsel: cake, manner: tea)
+  pencil(tab, ["Scrapbook", "Read the replies to week 1"])
+  expect tab.texts(css(".bundle h3")) == ["Mrs Pargeter", "Mr Chudley", "Dr Okafor", "Mr Rumbold"]
+  for name in tab.bounding_boxes(css(".bundle h3")) { expect name.height < two_lines_of_a_name }
+  expect not tab.overflows_horizontally(css("html, .bundle"))
+}
