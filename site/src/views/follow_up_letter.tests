@@ -1,4 +1,4 @@
-import test_tabs { BrowserTab, css, open_tab }
+import test_tabs { BoundingBox, BrowserTab, css, open_tab, wait }
 import ../words/remarks { takes_it_for_an_answer }
 import ./playing { after_a_month_away, pencil, print, take_holiday, tea }
 
@@ -106,4 +106,58 @@ test "on a small phone, the scrapbook's replies keep each surname on one line" {
   expect tab.texts(css(".bundle h3")) == ["Mrs Pargeter", "Mr Chudley", "Dr Okafor", "Mr Rumbold"]
   for name in tab.bounding_boxes(css(".bundle h3")) { expect name.height < two_lines_of_a_name }
   expect not tab.overflows_horizontally(css("html, .bundle"))
+}
+
+fn is_within(inner: BoundingBox, outer: BoundingBox) -> Bool {
+  outer.x <= inner.x
+    and inner.x + inner.width <= outer.x + outer.width
+    and outer.y <= inner.y
+    and inner.y + inner.height <= outer.y + outer.height
+}
+
+// Measures the heading of every letter that's open, of whatever kind.
+fn expect_whole_headings(tab: BrowserTab) {
+  wait(1s)
+  letter = "article:has(.stamp)"
+  for name in tab.bounding_boxes(css("{letter} h3")) { expect name.height < two_lines_of_a_name }
+  for description in tab.bounding_boxes(css("{letter} header div")) {
+    expect description.width >= 120.0
+  }
+
+  sheets = tab.bounding_boxes(css(letter))
+  neighbours = tab.bounding_boxes(css("{letter} :is(.portrait, h3, header small, header + p)"))
+  for at, stamp in tab.bounding_boxes(css(".stamp")) {
+    expect stamp.height < 45.0 and is_within(stamp, sheets[at])
+    expect not neighbours.any(other => other.overlaps(stamp))
+  }
+
+  expect not tab.overflows_horizontally(css("html, dialog, {letter}, {letter} h3, .stamp"))
+}
+
+test "the whole town's headings are whole at every width, in the post and the scrapbook" {
+  set_time_limit(3m)
+  tab = open_tab("/")
+  pencil(tab, ["Answer Mrs Pargeter"] + cut_everything)
+  print(tab, counsel: cake, manner: tea)
+  tab.click("Open 35 more letters")
+  if each("post", "scrapbook") == "scrapbook" {
+    pencil(tab, ["Scrapbook", "Read the replies to week 1"])
+  }
+
+  expect tab.count(css(".stamp")) == 40
+  for width in [320, 340, 360, 375, 390, 412, 430, 480, 640, 900, 1280] {
+    tab.resize(width, 700)
+    expect_whole_headings(tab)
+  }
+}
+
+test "so is every heading in the replies of Cyril's year, on a small phone" {
+  set_time_limit(5m)
+  tab = cyrils_scrapbook()
+  tab.resize(320, 700)
+  for week in 1..=52 {
+    tab.click("Read the replies to week {week}")
+    expect_whole_headings(tab)
+    tab.click("Close")
+  }
 }
