@@ -169,7 +169,8 @@ These are only tested:
   circulation.
 - Whose letters come each week, and what the office boy writes.
 - Saving, including the warning about a damaged save, full storage and a second tab.
-- Using the map by keyboard, and fitting a phone.
+- Using the map by keyboard, and fitting a phone. From 320 pixels up, a letter's heading has its surname
+  in one piece, and a stamp that's whole and covers nothing.
 
 The printed layout of the scrapbook, and what the icons, the faces and the focus look like, are
 neither proved nor tested.
