@@ -93,6 +93,24 @@ test "people remember being in print, and being made worse, months later" {
   expect not opening_in_week(tab, 21, "complaint", "Mrs Eames").contains("harmless")
 }
 
+test "a writer who was printed whole doesn't forgive the pencil" {
+  tab = open_tab("/")
+  pencil(tab, ["Answer Mrs Pargeter"] + cut_everything)
+  print(tab, counsel: cake, manner: tea)
+  pencil(tab, ["Next", "Answer Mr Larkspur"] + cut_everything)
+  print(tab, counsel: "Do just as they do, only more so.")
+  pencil(
+    tab,
+    ["Next", "Answer Miss Bellwether"] + cut_everything.filter(mark => mark != "Cut the pet"),
+  )
+  print(tab, counsel: seaside)
+  pencil(tab, ["Next", "Answer Miss Thring"])
+  print(tab)
+  expect tab.texts(css(".circulation")) == ["425"]
+  opened = opening(tab, "follow-up", "Miss Thring")
+  expect opened.contains("I am not suspected") and not opened.contains("pencil")
+}
+
 // A name that takes a third line has been broken in the middle.
 const two_lines_of_a_name = 50.0
 
