@@ -1,7 +1,7 @@
 import random
 import ../rules/advice { Counsel, Outcome, Reply }
 import ../rules/column { Draft, publish }
-import ../rules/details { Edits }
+import ../rules/details { Edits, Topic }
 import ../rules/facts { Pet, Situation, Trouble }
 import ../rules/samples {
   a_year_of_play, quiet_and_busy_years, all_cut, only_baker, sample_column, sample_town,
@@ -11,8 +11,8 @@ import ../rules/town { generate }
 import ../rules/year { Year }
 import ./phrases { is_true_of, mentions, troubles_in }
 import ./remarks {
-  Reception, closing_cues, manners_in, pet_cues, receptions_in, remark_cues, remarks_in,
-  takes_it_for_an_answer, unsuspected_cues, who_asks_why,
+  Reception, closing_cues, edited_cues, unedited_cues, manners_in, pet_cues, receptions_in,
+  remark_cues, remarks_in, takes_it_for_an_answer, unsuspected_cues, who_asks_why,
 }
 import ./stories { counsels_in, stories_ending }
 
@@ -108,6 +108,18 @@ test "an unexposed writer opens differently in each of seven weeks running" {
   }
 
   expect opened.size == 7
+}
+
+test "a writer is right about whether the pencil touched their letter" (edits: Edits) {
+  // The writer has a double, and so is never exposed.
+  var people = sample_town(), rng = random.new(1)
+  people[1].situation = people[0].situation
+  draft = Draft { writer: 0, edits, reply: Reply { counsel: :bill, manner: :tea } }
+  opened = List.filled_by(7, i => letters(publish(i + 1, people, draft, edit rng))[0].opening)
+  is_edited = Topic.all.any(topic => edits.of(topic) != :kept)
+  expect opened.any(words => mentions(words, edited_cues)) == is_edited
+  expect opened.any(words => mentions(words, unedited_cues)) == not is_edited
+  expect Set.of(opened).size == 7
 }
 
 // Reads a follow-up, and expects each thing that it says to be what happened.

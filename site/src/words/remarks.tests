@@ -107,3 +107,7 @@ pub const unsuspected_cues: List<Str> = [
   "Nobody has guessed", "tutted with the rest", "see myself in print", "could not imagine",
   "am not suspected", "under a false name", "hold the stakes",
 ]
+
+// These say that the speaker's letter was edited, and that it wasn't.
+pub const edited_cues: List<Str> = ["took a pencil"]
+pub const unedited_cues: List<Str> = ["left nothing out"]
