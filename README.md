@@ -73,6 +73,7 @@ so it reads the same however many follow it.
   too, though it doesn't say that they've written before, which would be one more detail.
 - Nobody whom an earlier column made worse, exposed or landed with a trouble says that they thought it
   harmless.
+- A writer says that their letter was edited only if a detail was blurred or cut.
 - A mistaken reader whose own letter was passed over that week takes the column for the answer to it.
 - One who is in the tray for being passed over gives that letter's date. They take the column for their
   answer come "at last", or for a further answer if they've had one.

@@ -1,7 +1,7 @@
 // The letters that come the week after a column, from everyone who took it personally.
 import ../rules/advice { Manner }
 import ../rules/column { Column, Response }
-import ../rules/details { Detail }
+import ../rules/details { Detail, Edits }
 import ../rules/facts { Temper }
 import ../rules/town { House }
 import ../rules/tray { Wait }
@@ -47,7 +47,7 @@ fn opening(column: Column, response: Response) -> Text {
   if response.outcome == :exposed {
     "You told the whole town that {facts}. There is exactly one of me. You then had the face to say:"
   } else if response.house == column.draft.writer {
-    in_turn(thanks_for_printing, column.week)
+    in_turn(thanks_for_printing(is_edited: column.draft.edits != Edits {}), column.week)
   } else if column.details.is_empty() {
     "{recognition(column, response)} There was not a word that did not apply to me. You said:"
   } else {

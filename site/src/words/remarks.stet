@@ -33,15 +33,21 @@ pub table recognitions(has_written: Bool) -> List<Text> {
 }
 
 // These are for the real writer, so long as they weren't exposed.
-pub const thanks_for_printing: List<Text> = [
-  "Thank you for printing my letter. Nobody has guessed that it was mine. You told me:",
-  "My letter was read out in the butcher’s, and I tutted with the rest. You told me:",
-  "I have bought three copies to see myself in print, and said that they were for the fire. You wrote:",
-  "I was asked at whist who could have sent such a letter, and I said that I could not imagine. Your advice was:",
-  "You took a pencil to my prose, but as I am not suspected I forgive you. You said:",
-  "It is a great thing to be published, even under a false name. You advised:",
-  "The whole street is guessing who wrote, and I have been asked to hold the stakes. You told me:",
-]
+pub fn thanks_for_printing(is_edited: Bool) -> List<Text> {
+  [
+    "Thank you for printing my letter. Nobody has guessed that it was mine. You told me:",
+    "My letter was read out in the butcher’s, and I tutted with the rest. You told me:",
+    "I have bought three copies to see myself in print, and said that they were for the fire. You wrote:",
+    "I was asked at whist who could have sent such a letter, and I said that I could not imagine. Your advice was:",
+    if is_edited {
+      "You took a pencil to my prose, but as I am not suspected I forgive you. You said:"
+    } else {
+      "You left nothing out, which gave me a turn, but it seems that I am not suspected. You said:"
+    },
+    "It is a great thing to be published, even under a false name. You advised:",
+    "The whole street is guessing who wrote, and I have been asked to hold the stakes. You told me:",
+  ]
+}
 
 // These are for a reader who really did write that week, and whose letter was passed over.
 pub const acknowledgements: List<Text> = [
