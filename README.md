@@ -116,6 +116,9 @@ record of what happened. The wording of the letters, and what the page shows, ar
   none in who is landed with a trouble, which new troubles come or who writes next is only tested.
 - **A column from before there was a tray puts nobody in it.** Telling those columns apart in an older
   save is only tested.
+- **Each person's past is just what the earlier columns did.** That's whether they've sent a letter,
+  whether they've been made worse, exposed or landed with a trouble, and whether they've acted on a
+  column since their wait began. Choosing a letter's words by it is only tested.
 - **The forecast doesn't mislead.** A writer who is called safe isn't exposed, and one who "will be
   exposed" is. It's in doubt only about readers who haven't confided, and doesn't depend on their
   troubles. After the first week, a trouble becomes known only by a letter, a follow-up or a complaint.

@@ -16,6 +16,8 @@ pub fn town_after(column: Column, edit rng: Rng) -> Town {
     result[house].is_trouble_known == is_told(column.roles[house], column.town[house])
   }
 
+  claim every house: House { result[house].past == past_after(column, house) }
+
   var people = List<Person>()
   for house in 0..town_size {
     person = person_after(column.town[house], column.roles[house], column.town, edit rng)

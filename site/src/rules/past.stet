@@ -3,6 +3,7 @@
 import ./column { Column }
 import ./town { House }
 import ./tray { Wait }
+import ./year { Year }
 
 pub data Past {
   // Whether they've sent any letter: one for the postbag, a follow-up or a complaint.
@@ -28,4 +29,28 @@ pub fn past_after(column: Column, house: House) -> Past {
 pub fn Past.has_had_advice(self, wait: Wait) -> Bool {
   week = @last_acted else return false
   if wait.grievance == :passed_over { week >= wait.since } else { week > wait.since }
+}
+
+// On the morning of any column, a past holds all that the earlier ones did, and nothing else.
+pub proof fn remembers_the_year(year: Year, at: Int, house: House, wait: Wait) {
+  require 0 <= at < year.columns.size
+
+  spec (columns, past) = (year.columns, year.columns[at].town[house].past)
+  claim past.has_written == any i in 0..at {
+    columns[i].draft.writer == house
+      or columns[i].passed_over.has(house)
+      or columns[i].roles[house] is :took_personally(_) | :inherited(_)
+  }
+
+  claim past.has_suffered == any i in 0..at {
+    columns[i].roles[house] is :took_personally(:worsened | :exposed) | :inherited(_)
+  }
+
+  claim past.has_had_advice(wait) == any i in 0..at {
+    columns[i].roles[house] is :took_personally(_)
+      and (columns[i].week > wait.since
+        or (columns[i].week == wait.since and wait.grievance == :passed_over))
+  }
+
+  if at > 0 { remembers_the_year(year, at - 1, house, wait) }
 }

@@ -4,6 +4,7 @@ import ./aftermath { is_consequence, is_told, town_after }
 import ./column { Column, Draft, publish }
 import ./details { Detail, all_fit }
 import ./forecast { forecast }
+import ./past { Past, past_after }
 import ./town { House, Person, Town, generate, houses, town_size }
 import ./tray { Tray, Wait, empty_tray, is_tray_after, leaving, tray_after }
 
@@ -28,6 +29,8 @@ pub type Year {
   // The town changes only as the columns change it, from the first week to the present one.
   claim every i in 1..@columns.size { is_town_after(@columns[i - 1], @columns[i].town) }
   claim if @columns.last() is some(column) { is_town_after(column, @town) }
+  // Nobody has a past when the year begins.
+  claim every person in (@columns.first()?.town else @town) { person.past == Past {} }
   // Three different people have written, and so confided their troubles, until the year is over.
   claim @postbag.size == if @columns.size == weeks_in_year { 0 } else { 3 }
   claim are_different(@postbag) and every house in @postbag { @town[house].is_trouble_known }
@@ -45,6 +48,7 @@ pub type Year {
 spec fn is_town_after(column: Column, town: Town) -> Bool {
   every house in 0..town_size {
     is_consequence(column.roles[house], column.town, column.town[house], town[house])
+      and town[house].past == past_after(column, House(house))
   }
 }
 

@@ -20,10 +20,18 @@ fn openings(has_written: Bool) -> List<Text> {
   [
     "I am not one to complain.",
     "I have begun this letter four times.",
-    if has_written { "I take up my pen with a heavy heart." } else { "I never thought that I should write to a newspaper." },
+    if has_written {
+      "I take up my pen with a heavy heart."
+    } else {
+      "I never thought that I should write to a newspaper."
+    },
     "I have nobody else to turn to.",
     "You will think me foolish.",
-    if has_written { "I have read your column for years, whatever people say." } else { "I have read your column for years, purely out of interest." },
+    if has_written {
+      "I have read your column for years, whatever people say."
+    } else {
+      "I have read your column for years, purely out of interest."
+    },
     "Matters have come to a head.",
     "I shall be brief, as I am upset.",
     "I have tried counting to ten.",

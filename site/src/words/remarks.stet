@@ -2,7 +2,8 @@
 import ../rules/advice { Manner, Outcome }
 import ../rules/facts { Pet, Temper, Trouble }
 
-// Each remark that only a stranger could make has another in its place, for someone who has written.
+// Each remark that only a stranger could make has another in its place, for someone who has
+// written.
 pub table recognitions(has_written: Bool) -> List<Text> {
   false => [
     "I do not remember writing to you, but I knew myself at once.",
