@@ -1,6 +1,6 @@
 import test_tabs { BoundingBox, BrowserTab, css, open_tab, wait }
 import ../words/remarks { takes_it_for_an_answer }
-import ./playing { after_a_month_away, pencil, print, take_holiday, tea }
+import ./playing { after_a_month_away, open_after, pencil, print, take_holiday, tea }
 
 with test_tabs
 
@@ -109,6 +109,23 @@ test "a writer who was printed whole doesn't forgive the pencil" {
   expect tab.texts(css(".circulation")) == ["425"]
   opened = opening(tab, "follow-up", "Miss Thring")
   expect opened.contains("I am not suspected") and not opened.contains("pencil")
+}
+
+test "letters read the same in the post and the scrapbook, through a reload and the rest of the year" {
+  set_time_limit(2m)
+  (tab, _) = open_after(14)
+  pencil(tab, ["Next", css(".waiting:first-of-type button")] + cut_everything[..4])
+  print(tab, counsel: cake, manner: tea)
+  tab.click(css("button.quiet", showing: "more letter"))
+  every_letter = css("article:has(.stamp)")
+  posted = tab.texts(every_letter)
+  expect ["follow-up", "complaint", "cancellation"].all(kind => tab.count(css(".{kind}")) > 0)
+
+  tab.click("Next")
+  take_holiday(tab, "For the rest of the year")
+  tab.reload()
+  pencil(tab, ["Scrapbook", "Read the replies to week 15"])
+  expect tab.texts(every_letter) == posted
 }
 
 // A name that takes a third line has been broken in the middle.

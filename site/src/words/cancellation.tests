@@ -1,4 +1,8 @@
-import ../rules/samples { a_year_of_play, quiet_and_busy_years }
+import random
+import ../rules/advice { Reply }
+import ../rules/column { Draft, publish }
+import ../rules/samples { a_year_of_play, only_baker, quiet_and_busy_years, sample_town }
+import ../rules/tray { empty_tray }
 import ./phrases { mentions, troubles_in }
 
 // Each of these says that no advice has come.
@@ -46,4 +50,14 @@ test "the first five cancellations of a week open differently" (seed: Int) {
     notices_given = leavers(column, :gave_up).map(house => cancellation(column, house).notice)
     expect Set.of(notices_given).size == min(5, notices_given.size)
   }
+}
+
+// Random years seldom have someone write again so soon.
+test "someone who wrote again while they waited, and was printed, has had an answer" {
+  var tray = empty_tray(), rng = random.new(1)
+  tray[0] = Wait { grievance: :passed_over, since: 1 }
+  draft = Draft { writer: 0, edits: only_baker, reply: Reply { counsel: :cake, manner: :flattery } }
+  column = publish(5, sample_town(), draft, edit rng, tray: tray)
+  expect leavers(column, :gave_up) == [0]
+  expect cancellation(column, 0).reason.contains("my letter of 1 January did no good")
 }
