@@ -21,21 +21,15 @@ holiday and a new year each clear all three.
 
 It's written in Stet, whose pages are experimental. It has only been tried in Chromium.
 
-## An open question
-
-**Should a letter be signed with a street that the pencil took out?** The ticket asked for the street
-on every letter. But it's one of the five details, and the brief says that a reader acts only when
-every printed detail fits them. A signature that put it back would have people in other streets act on
-a letter "of Church Walk", and could single out a writer who was called safe. Counting it as a detail
-would undo the pencil, and change who acted in saved years. So for now, a letter whose street was
-blurred or cut is signed with its pen name alone.
-
 ## Signatures
 
 A printed letter whose street was kept is signed "— Much Provoked, of Church Walk", in the proof, the
 morning's post and the scrapbook. That goes for Cyril's columns and saved years too. It's "of" for
 every street, with ordinary capitals and no house number, and it earns no copies. A long signature may
 take a second line, but a street's name is never split.
+
+A letter whose street was blurred or cut is signed with its pen name alone, so a signature never puts
+back what the pencil took out.
 
 A follow-up that lists details puts a comma before the last "and" when the detail before it has a comma
 of its own: "my lodger, who neither pays nor leaves, and the person who vexes me is…".
@@ -157,7 +151,8 @@ These are only tested:
   Complaints, cancellations and the maxims are read the same way. The tests go by cue words, so they'd
   miss a rewrite that kept the cue and changed the sense. A new sentence needs a new cue.
 - **The letters keep to "What people remember",** over random years and by cue words. No other mistaken
-  reader takes a column for an answer, and two who do in one week use different words.
+  reader takes a column for an answer, and two who do in one week use different words. A letter reads
+  the same in the post and the scrapbook, and after a reload.
 - **Saved years still open.** Three finished saves from the first version, and twenty more years of
   random play, have to give the same columns as they did then. See `rules/saved_years.tests`. Older
   saves also keep a name that was printed, a half-written reply, and their circulation.
@@ -203,10 +198,11 @@ neither proved nor tested.
 - Someone whom a column leaves no better can give up that same week, and then sends a follow-up and a
   cancellation. The morning's post opens five letters of each kind at first.
 - Letters and notes are worded afresh when a year is opened, so columns from before the tray have
-  complaints, the writer's new openings and the new notes too.
+  complaints, and every saved year has today's openings and notes.
 - The circulation never falls below zero, and a loss beyond that isn't carried forward.
 - The first year is in the same town for everyone. Each new year has a random town, and replaces the
-  old scrapbook for good. Printing it first is the only way to keep it.
+  old scrapbook for good. Printing it first is the only way to keep it. Printing the scrapbook while
+  following someone prints just their columns, so follow the whole town to keep the whole year.
 - The browser saves the seed and the drafts, and the year is replayed from them. A save that can't be
   read gives a fresh year, and one with a draft that can't be printed opens up to that week. Either
   way the page shows a warning, and playing on replaces what couldn't be opened.
