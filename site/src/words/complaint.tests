@@ -26,6 +26,6 @@ test "the first five complaints of a week open differently" (seed: Int) {
       complaint(column, heir).opening.replace(column.town[heir.from].name(), "")
     })
 
-    expect Set.of(opened).size == min(5, opened.size)
+    for batch in opened.chunks(5) { expect Set.of(batch).size == batch.size }
   }
 }
