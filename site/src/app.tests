@@ -1,6 +1,9 @@
 import test_tabs { css, open_tab, role }
 import ./rules/saved_years { one_exposure }
-import ./views/playing { bill, flattery, open_after, open_saved, pencil, print, take_holiday }
+import ./views/playing {
+  begin_new_year, bill, first_letter, flattery, last_word, open_after, open_saved, pencil, print,
+  take_holiday,
+}
 
 with test_tabs
 
@@ -9,9 +12,9 @@ test "a whole year can be played by hand, and every follow-up quotes its own col
   tab = open_tab("/")
   for week in 1..=52 {
     expect tab.texts(css(".week")) == ["Week {week} of 52"]
-    tab.click(css(".waiting:first-of-type button"))
+    tab.click(first_letter)
     pencil(tab, ["Cut the street", "Cut the pet", "Cut the trouble", "Cut the temper"])
-    tab.type("A last word of your own", "Week {week}.")
+    tab.type(last_word, "Week {week}.")
     print(tab)
     expect tab.texts(css("blockquote"))
       == List.filled(5 + tab.count(css(".complaint")), "{bill} {flattery} Week {week}.")
@@ -93,7 +96,7 @@ test "nothing that was opened or chosen in one year carries over to the next" {
   }
 
   other = open_tab("/")
-  for step in ["Scrapbook", "Begin a new year", "Throw it out"] { other.click(step) }
+  begin_new_year(other)
   take_holiday(other, "For 4 weeks")
   other.click(place)
   expect tab.texts(css("main")) == other.texts(css("main"))
@@ -114,7 +117,7 @@ test "every screen fits a small phone, even with a long unbroken last word" {
   tab.resize(340, 700)
   expect not tab.overflows_horizontally(css("html"))
   tab.click("Answer Miss Thring")
-  tab.type("A last word of your own", "w".repeat(140))
+  tab.type(last_word, "w".repeat(140))
   for step in [
     "Cut the trade",
     "Cut the street",
@@ -145,7 +148,7 @@ test "a saved column keeps the name that was printed in it, through the columns 
   expect tab.texts(css(".printed-reply, blockquote")) == List.filled(5, reply)
 
   tab.click("Next")
-  tab.click(css(".waiting:first-of-type button"))
+  tab.click(first_letter)
   pencil(tab, ["Cut the street", "Cut the pet", "Cut the trouble", "Cut the temper"])
   print(tab)
   tab.click("Scrapbook")

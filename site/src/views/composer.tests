@@ -1,5 +1,7 @@
 import test_tabs { css, open_tab }
-import ./playing { bill, flattery, open_after, open_saved, pencil, print }
+import ./playing {
+  bill, flattery, last_letter, last_word, locks, open_after, open_saved, pencil, print,
+}
 
 with test_tabs
 
@@ -11,7 +13,7 @@ test "a column can't go to press until the reply is whole, and the proof shows w
   tab.click(bill)
   expect tab.is_disabled("Send to press")
   tab.click(flattery)
-  tab.type("A last word of your own", "  Chin up, dear. ")
+  tab.type(last_word, "  Chin up, dear. ")
   expect not tab.is_disabled("Send to press")
   expect tab.texts(css(".printed-reply")) == ["{bill} {flattery} Chin up, dear."]
   expect tab.texts(css(".printed-letter")) == [
@@ -23,17 +25,17 @@ test "a half-written reply outlasts a reload, and can be changed" {
   tab = open_tab("/")
   tab.click("Answer Mrs Pargeter")
   tab.click(bill)
-  tab.type("A last word of your own", "Chin ")
+  tab.type(last_word, "Chin ")
   tab.reload()
-  expect tab.is_checked(bill) and tab.value("A last word of your own") == "Chin "
-  tab.click("Change the locks.")
-  expect tab.is_checked("Change the locks.") and not tab.is_checked(bill)
+  expect tab.is_checked(bill) and tab.value(last_word) == "Chin "
+  tab.click(locks)
+  expect tab.is_checked(locks) and not tab.is_checked(bill)
 }
 
 test "later in the year, what's printed is the proof that was read" {
   (tab, _) = open_after(9)
   tab.click("Next")
-  tab.click(css(".waiting:last-of-type button"))
+  tab.click(last_letter)
   pencil(tab, [
     "Blur the street",
     "Cut the trade",
@@ -43,7 +45,7 @@ test "later in the year, what's printed is the proof that was read" {
     bill,
     flattery,
   ])
-  tab.type("A last word of your own", "Chin up.")
+  tab.type(last_word, "Chin up.")
   proof_read = tab.texts(css(".clipping"))
   tab.click("Send to press")
   expect tab.texts(css(".week")) == ["Week 11 of 52"] and tab.texts(css(".clipping")) == proof_read
@@ -107,14 +109,14 @@ test "a last word with a townsperson's name in it can't go to press, and stays i
   tab = open_tab("/")
   tab.click("Answer Mrs Pargeter")
   pencil(tab, ["Cut the trade", "Cut the pet", bill, flattery])
-  tab.type("A last word of your own", words)
+  tab.type(last_word, words)
   for _ in 0..2 {
-    expect tab.is_disabled("Send to press") and tab.value("A last word of your own") == words
+    expect tab.is_disabled("Send to press") and tab.value(last_word) == words
     expect tab.texts(css(".names")) == ["The Gazette prints no names. Take out {names}."]
     tab.reload()
   }
 
-  tab.type("A last word of your own", "Chin up.")
+  tab.type(last_word, "Chin up.")
   expect not tab.has_text(css("main"), "prints no names")
   tab.click("Send to press")
   expect tab.texts(css(".week, .circulation")) == ["Week 2 of 52", "528"]
@@ -129,8 +131,8 @@ test "a last word that names nobody in town is printed, and is quoted whole" {
   tab = open_tab("/")
   tab.click("Answer Mrs Pargeter")
   pencil(tab, ["Cut the trade", "Cut the pet"])
-  tab.type("A last word of your own", words)
-  expect tab.value("A last word of your own") == words
+  tab.type(last_word, words)
+  expect tab.value(last_word) == words
   print(tab)
   expect tab.texts(css(".printed-reply, blockquote")) == List.filled(5, "{bill} {flattery} {words}")
   expect tab.texts(css(".circulation")) == ["528"]
@@ -171,6 +173,6 @@ test "the press asks first just when the outlook is certain, and names the write
 test "the box takes no more than 140 characters" {
   tab = open_tab("/")
   tab.click("Answer Mrs Pargeter")
-  tab.type("A last word of your own", "{longest_last_word}!")
-  expect tab.value("A last word of your own") == longest_last_word
+  tab.type(last_word, "{longest_last_word}!")
+  expect tab.value(last_word) == longest_last_word
 }

@@ -1,11 +1,11 @@
 import test_tabs { BoundingBox, BrowserTab, css, open_tab, wait }
 import ../words/remarks { takes_it_for_an_answer }
-import ./playing { after_a_month_away, open_after, pencil, print, take_holiday, tea }
+import ./playing {
+  after_a_month_away, cake, first_letter, mimicry, open_after, pencil, print, seaside, take_holiday,
+  tea,
+}
 
 with test_tabs
-
-const cake = "Bake them a cake."
-const seaside = "Go to the seaside until Thursday."
 
 const cut_everything: List<Str> = [
   "Cut the street", "Cut the trade", "Cut the pet", "Cut the trouble", "Cut the temper",
@@ -98,7 +98,7 @@ test "a writer who was printed whole doesn't forgive the pencil" {
   pencil(tab, ["Answer Mrs Pargeter"] + cut_everything)
   print(tab, counsel: cake, manner: tea)
   pencil(tab, ["Next", "Answer Mr Larkspur"] + cut_everything)
-  print(tab, counsel: "Do just as they do, only more so.")
+  print(tab, counsel: mimicry)
   pencil(
     tab,
     ["Next", "Answer Miss Bellwether"] + cut_everything.filter(mark => mark != "Cut the pet"),
@@ -114,7 +114,7 @@ test "a writer who was printed whole doesn't forgive the pencil" {
 test "letters read the same in the post and the scrapbook, through a reload and the rest of the year" {
   set_time_limit(2m)
   (tab, _) = open_after(14)
-  pencil(tab, ["Next", css(".waiting:first-of-type button")] + cut_everything[..4])
+  pencil(tab, ["Next", first_letter] + cut_everything[..4])
   print(tab, counsel: cake, manner: tea)
   tab.click(css("button.quiet", showing: "more letter"))
   every_letter = css("article:has(.stamp)")

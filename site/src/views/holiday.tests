@@ -1,5 +1,5 @@
 import test_tabs { css, open_tab }
-import ./playing { take_holiday }
+import ./playing { begin_new_year, take_holiday }
 
 with test_tabs
 
@@ -25,7 +25,7 @@ test "a holiday that was asked for in one year isn't taken out of the next" {
   tab.click("Next")
   tab.click("For the rest of the year")
   other = open_tab("/")
-  for step in ["Scrapbook", "Begin a new year", "Throw it out"] { other.click(step) }
+  begin_new_year(other)
   tab.click("Go on holiday")
   expect tab.texts(css(".week")) == ["Week 1 of 52"]
   expect tab.is_visible("The game has moved on in another tab, so nothing was done.")

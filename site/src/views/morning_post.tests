@@ -12,7 +12,8 @@ import ../words/letter { letter_from }
 import ../words/remarks { takes_it_for_an_answer }
 import ./playing {
   after_a_month_away, after_exposing_miss_inchbald, after_the_lodger, aim_at_miss_quill,
-  aim_at_miss_thring, bill, flattery, job, marked, open_after, open_saved, pencil, print, tea,
+  aim_at_miss_thring, bill, first_letter, flattery, job, last_word, marked, open_after, open_saved,
+  pencil, print, tea, vicar,
 }
 import ./scenery { doorstep }
 
@@ -24,7 +25,7 @@ test "the post is from just those whom the details fit, and each quotes the prin
   tab = open_tab("/")
   tab.click("Answer Mrs Pargeter")
   pencil(tab, ["Cut the trade", "Cut the trouble", "Cut the temper"])
-  tab.type("A last word of your own", `<b>"Chin" up</b> & {smile} 🙂`)
+  tab.type(last_word, `<b>"Chin" up</b> & {smile} 🙂`)
   print(tab)
 
   reply = "{bill} {flattery} " + `<b>"Chin" up</b> & {smile} 🙂`
@@ -54,7 +55,7 @@ test "a trouble that a letter says was passed on is really at that house" {
   tab = open_tab("/")
   tab.click("Answer Mrs Pargeter")
   pencil(tab, ["Cut the trade", "Cut the trouble", "Cut the temper"])
-  print(tab, manner: "If they ask why, send for the vicar.")
+  print(tab, manner: vicar)
   expect tab.count(css(".trail")) == 1
   tab.hover(css(".plot.heir"))
   heir = tab.texts(css(".person-card strong"))[0]
@@ -109,7 +110,7 @@ test "the post waits through a reload, and next week starts with a clean desk an
   print(tab)
   tab.reload()
   tab.click("On to this week’s letters")
-  tab.click(css(".waiting:first-of-type button"))
+  tab.click(first_letter)
   expect tab.count(css(".sentence mark")) == 5 and not tab.is_checked(bill)
   expect tab.texts(css(".choice small")) == ["Has worked on lodgers", "Has worked on the proud"]
 }
@@ -175,10 +176,10 @@ test "each week's sales add up to what the masthead moved by, through a fall and
   var circulations: List<Int> = [500]
   for week in 1..=7 {
     // The first six go to the whole town, and the last is good advice about a brazen sister.
-    tab.click(css(".waiting:first-of-type button"))
+    tab.click(first_letter)
     pencil(tab, ["Cut the street", "Cut the trade", "Cut the pet"])
     if week <= 6 { pencil(tab, ["Cut the trouble", "Cut the temper"]) }
-    print(tab, counsel: if week <= 6 { bill } else { "Find them something useful to do." })
+    print(tab, counsel: if week <= 6 { bill } else { job })
 
     circulations.extend(figures(tab, ".circulation"))
     change = circulations[week] - circulations[week - 1]
@@ -267,7 +268,7 @@ test "a reader who has waited in the tray takes the column for their answer, com
 test "someone landed with a trouble complains, in the post and the scrapbook, but hasn't acted" {
   tab = after_the_lodger()
   pencil(tab, aim_at_miss_quill)
-  tab.type("A last word of your own", "<i>Do</i> try.")
+  tab.type(last_word, "<i>Do</i> try.")
   print(tab, counsel: job)
   expect tab.count(css(".follow-up")) == 3
   expect tab.texts(css(".follow-up:has(.passed_on) header :is(h3, small)"))

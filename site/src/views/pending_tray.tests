@@ -7,8 +7,9 @@ import ../rules/samples { all_cut }
 import ../rules/saved_years { a_year_away, four_weeks_away }
 import ../rules/year { replay }
 import ./playing {
-  after_a_month_away, after_the_lodger, aim_at_miss_quill, aim_at_miss_thring, begun, bill,
-  flattery, job, marked, open_after, open_saved, pencil, print, take_holiday, tea, tray_shown,
+  after_a_month_away, after_the_lodger, aim_at_miss_quill, aim_at_miss_thring, begin_new_year,
+  begun, bill, cake, first_letter, flattery, job, marked, open_after, open_saved, pencil, print,
+  seaside, tea, tray_shown,
 }
 
 with test_tabs
@@ -56,7 +57,7 @@ test "someone who is settled leaves, and those with the fewest columns left come
 test "someone who is mended in the week that they're passed over never joins" {
   tab = open_tab("/")
   pencil(tab, ["Answer Mrs Pargeter", "Cut the trade", "Cut the trouble", "Cut the temper"])
-  print(tab, counsel: "Go to the seaside until Thursday.")
+  print(tab, counsel: seaside)
   expect tab.texts(css(".circulation")) == ["500"] and tab.count(css(".sales small")) == 0
   tab.click("Next")
   expect tray_shown(tab) == [
@@ -82,7 +83,7 @@ test "Cyril's columns fill the tray, and someone with two grievances is there fo
 test "someone who is made worse at their last chance starts to wait afresh" {
   tab = after_a_month_away()
   pencil(tab, aim_at_miss_thring)
-  print(tab, counsel: "Bake them a cake.")
+  print(tab, counsel: cake)
   expect tab.texts(css(".circulation, .sales small")) == ["487", "(Mrs Pargeter)"]
   tab.click("Next")
   expect row_of(tab, "Miss Thring") == ["Miss Thring, made worse on 29 January, 4 left"]
@@ -110,7 +111,7 @@ test "an exposed writer doesn't join" {
 
 test "a new year has an empty tray" {
   tab = after_a_month_away()
-  pencil(tab, ["Scrapbook", "Begin a new year", "Throw it out"])
+  begin_new_year(tab)
   expect tab.texts(css("#tray p")) == ["Nobody is waiting."]
 }
 
@@ -167,7 +168,7 @@ test "a tray of thirty comes after the letter on a phone, and takes less than a 
   set_time_limit(2m)
   tab = with_a_full_tray()
   tab.resize(340, 700)
-  if each("choosing", "marking") == "marking" { tab.click(css(".waiting:first-of-type button")) }
+  if each("choosing", "marking") == "marking" { tab.click(first_letter) }
   expect tray_shown(tab).size >= 30 and not tab.overflows_horizontally(css("html"))
   expect not tab.overflows_horizontally(css(".slips"))
   (letter, tray) =

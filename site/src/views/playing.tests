@@ -5,6 +5,22 @@ import ../rules/advice { Counsel, Manner }
 import ../rules/game { Game }
 import ../rules/year { Issue, Year, replay }
 
+// The counsels and the manners. They're written out, so that a slip in the game's own words shows.
+pub const bill = "Present them with a bill."
+pub const locks = "Change the locks."
+pub const cake = "Bake them a cake."
+pub const job = "Find them something useful to do."
+pub const seaside = "Go to the seaside until Thursday."
+pub const mimicry = "Do just as they do, only more so."
+pub const tea = "If they ask why, tell them gently, over tea."
+pub const flattery = "If they ask why, flatter them shamelessly."
+pub const vicar = "If they ask why, send for the vicar."
+
+// The box for a last word, and the buttons that answer the postbag's top and bottom letters.
+pub const last_word = "A last word of your own"
+pub const first_letter = css(".waiting:first-of-type button")
+pub const last_letter = css(".waiting:last-of-type button")
+
 // Opens the page in a browser that holds this save.
 pub fn open_saved(save: [u8]) -> BrowserTab {
   tab = open_tab("/")
@@ -31,9 +47,6 @@ pub fn marked(tab: BrowserTab, mark: Str) -> List<Int> {
     .filter(house => tab.count(css("#house-{house}.{mark}")) == 1)
 }
 
-pub const bill = "Present them with a bill."
-pub const flattery = "If they ask why, flatter them shamelessly."
-
 pub fn print(tab: BrowserTab, counsel: Str = bill, manner: Str = flattery) {
   tab.click(counsel)
   tab.click(manner)
@@ -45,23 +58,24 @@ pub fn take_holiday(tab: BrowserTab, length: Str) {
   tab.click("Go on holiday")
 }
 
+pub fn begin_new_year(tab: BrowserTab) {
+  tab.click("Scrapbook")
+  tab.click("Begin a new year")
+  tab.click("Throw it out")
+}
+
 // The letter on the desk: its five marks, then the advice that's chosen, and then the last word.
 pub fn work_shown(tab: BrowserTab) -> List<Text> {
   marks = tab.texts(css(".marks [aria-pressed=true]")).join(" ")
   advice = Counsel.all.map(counsel => Text(counsel.sentence))
     + Manner.all.map(manner => Text(manner.sentence))
-  [marks]
-    + advice.filter(sentence => tab.is_checked(sentence))
-    + [tab.value("A last word of your own")]
+  [marks] + advice.filter(sentence => tab.is_checked(sentence)) + [tab.value(last_word)]
 }
 
 pub const no_work: List<Text> = ["Keep Keep Keep Keep Keep", ""]
 
 // The writers whose letters the postbag shows as begun.
 pub fn begun(tab: BrowserTab) -> List<Text> { tab.texts(css(".waiting:has(.begun) strong")) }
-
-pub const job = "Find them something useful to do."
-pub const tea = "If they ask why, tell them gently, over tea."
 
 // Week 2 of the first town, with Miss Thring and Miss Quill passed over.
 pub fn after_the_lodger() -> BrowserTab {

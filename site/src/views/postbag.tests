@@ -1,5 +1,8 @@
 import test_tabs { BrowserTab, css, open_tab }
-import ./playing { begun, bill, flattery, no_work, open_saved, pencil, take_holiday, work_shown }
+import ./playing {
+  begin_new_year, begun, bill, flattery, last_word, no_work, open_saved, pencil, take_holiday,
+  work_shown,
+}
 
 with test_tabs
 
@@ -20,7 +23,7 @@ test "each letter keeps its own work when it's put back, and through a reload" {
   tab = open_tab("/")
   tab.click("Answer Mrs Pargeter")
   pencil(tab, ["Cut the trade", "Cut the pet", bill, flattery])
-  tab.type("A last word of your own", "Chin up.")
+  tab.type(last_word, "Chin up.")
   tab.click("Put it back")
   expect begun(tab) == ["Mrs Pargeter"]
 
@@ -39,8 +42,6 @@ test "each letter keeps its own work when it's put back, and through a reload" {
   expect tab.texts(css(".week, .circulation")) == ["Week 2 of 52", "528"]
   expect tab.count(css(".waiting")) == 3 and begun(tab).is_empty()
 }
-
-const last_word = "A last word of your own"
 
 const cut_everything: List<Str> = [
   "Cut the street", "Cut the trade", "Cut the pet", "Cut the trouble", "Cut the temper",
@@ -130,7 +131,7 @@ test "the press, a holiday and a new year each clear all three letters" {
       expect tab.texts(css(".waiting strong")).has(writers[0])
     }
     "a holiday" => pencil(tab, ["For 4 weeks", "Go on holiday", "Next"])
-    else => pencil(tab, ["Scrapbook", "Begin a new year", "Throw it out"])
+    else => begin_new_year(tab)
   }
 
   expect begun(tab).is_empty() and all_work(tab) == List.filled(3, no_work)

@@ -1,5 +1,7 @@
 import test_tabs { BrowserTab, css, open_tab }
-import ./playing { after_the_lodger, bill, flattery, pencil, print, take_holiday }
+import ./playing {
+  after_the_lodger, begin_new_year, bill, flattery, last_letter, pencil, print, take_holiday,
+}
 
 with test_tabs
 
@@ -30,7 +32,7 @@ fn play(tab: BrowserTab, move: Move) {
   if tab.count(css(".waiting")) == 0 { tab.click("Put it back") }
   match move {
     :begin_a_reply | :print_a_column => {
-      tab.click(css(".waiting:last-of-type button"))
+      tab.click(last_letter)
       for step in [
         "Cut the trade",
         "Cut the pet",
@@ -47,7 +49,7 @@ fn play(tab: BrowserTab, move: Move) {
     :go_on_holiday => take_holiday(tab, "For 4 weeks")
     :begin_a_year => {
       take_holiday(tab, "For 4 weeks")
-      for step in ["Scrapbook", "Begin a new year", "Throw it out"] { tab.click(step) }
+      begin_new_year(tab)
     }
   }
 }

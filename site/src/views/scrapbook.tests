@@ -8,8 +8,8 @@ import ../words/about
 import ../words/letter { letter_from }
 import ../words/phrases { mentions_any_fact }
 import ./playing {
-  after_a_month_away, aim_at_miss_thring, bill, open_after, open_saved, pencil, print, take_holiday,
-  tea,
+  after_a_month_away, aim_at_miss_thring, begin_new_year, bill, cake, open_after, open_saved,
+  pencil, print, take_holiday, tea,
 }
 
 with test_tabs
@@ -23,7 +23,7 @@ fn after_two_weeks() -> BrowserTab {
   print(tab)
   tab.click("Next")
   tab.click("Answer Mrs Eames")
-  print(tab, counsel: "Bake them a cake.")
+  print(tab, counsel: cake)
   tab.click("Print it anyway")
   tab.click("Scrapbook")
   tab
@@ -164,7 +164,7 @@ test "replies that were left open don't open again by themselves in another year
   tab = after_two_weeks()
   tab.click("Read the replies to week 1")
   other = open_tab("/")
-  for step in ["Scrapbook", "Begin a new year", "Throw it out"] { other.click(step) }
+  begin_new_year(other)
   take_holiday(other, "For 4 weeks")
   expect tab.count(css(".scrap")) == 4 and tab.count(css(".bundle")) == 0
 }

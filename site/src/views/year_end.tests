@@ -7,7 +7,7 @@ import ../rules/game { Game }
 import ../rules/saved_years { a_year_away }
 import ../rules/town { houses }
 import ../rules/year { Issue, Year, replay }
-import ./playing { open_after, open_saved, take_holiday }
+import ./playing { begin_new_year, open_after, open_saved, take_holiday }
 
 with test_tabs
 
@@ -77,7 +77,7 @@ test "a yes to throwing out one year's scrapbook doesn't throw out the next year
   tab.click("Scrapbook")
   tab.click("Begin a new year")
   other = open_tab("/")
-  for step in ["Scrapbook", "Begin a new year", "Throw it out"] { other.click(step) }
+  begin_new_year(other)
   take_holiday(other, "For 4 weeks")
   tab.click("Throw it out")
   expect other.texts(css(".week")) == ["Week 5 of 52"]
