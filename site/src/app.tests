@@ -1,8 +1,10 @@
 import test_tabs { css, open_tab, role }
+import ./rules/details { Edits }
+import ./rules/samples { all_cut }
 import ./rules/saved_years { one_exposure }
 import ./views/playing {
-  begin_new_year, bill, first_letter, flattery, last_word, open_after, open_saved, pencil, print,
-  take_holiday,
+  advise, begin_new_year, bill, first_letter, flattery, last_word, open_after, open_saved, pencil,
+  print, take_holiday,
 }
 
 with test_tabs
@@ -13,7 +15,7 @@ test "a whole year can be played by hand, and every follow-up quotes its own col
   for week in 1..=52 {
     expect tab.texts(css(".week")) == ["Week {week} of 52"]
     tab.click(first_letter)
-    pencil(tab, ["Cut the street", "Cut the pet", "Cut the trouble", "Cut the temper"])
+    pencil(tab, Edits { ..all_cut, trade: :kept })
     tab.type(last_word, "Week {week}.")
     print(tab)
     expect tab.texts(css("blockquote"))
@@ -28,7 +30,8 @@ test "a whole year can be played by hand, and every follow-up quotes its own col
 test "a double click on the press prints one column" {
   tab = open_tab("/")
   tab.click("Answer Mrs Pargeter")
-  pencil(tab, ["Cut the trade", "Cut the pet", bill, flattery])
+  pencil(tab, Edits { trade: :cut, pet: :cut })
+  advise(tab)
   tab.double_click("Send to press")
   expect tab.texts(css(".week")) == ["Week 2 of 52"]
 }
@@ -106,7 +109,7 @@ test "the game goes on when the browser won't save it" {
   tab = open_tab("/")
   tab.set_storage_full(true)
   tab.click("Answer Mrs Pargeter")
-  pencil(tab, ["Cut the trade", "Cut the pet"])
+  pencil(tab, Edits { trade: :cut, pet: :cut })
   print(tab)
   expect tab.texts(css(".week, .circulation")) == ["Week 2 of 52", "528"]
 }
@@ -115,22 +118,17 @@ test "every screen fits a small phone, even with a long unbroken last word" {
   set_time_limit(2m)
   tab = open_tab("/")
   tab.resize(340, 700)
-  expect not tab.overflows_horizontally(css("html"))
-  tab.click("Answer Miss Thring")
-  tab.type(last_word, "w".repeat(140))
-  for step in [
-    "Cut the trade",
-    "Cut the street",
-    "Cut the pet",
-    bill,
-    flattery,
-    "Send to press",
-    "Scrapbook",
-    "Notebook",
-  ] {
-    tab.click(step)
-    expect not tab.overflows_horizontally(css("html"))
-  }
+  always(
+    () => not tab.overflows_horizontally(css("html")),
+    () => {
+      tab.click("Answer Miss Thring")
+      tab.type(last_word, "w".repeat(140))
+      pencil(tab, Edits { street: :cut, trade: :cut, pet: :cut })
+      print(tab)
+      tab.click("Scrapbook")
+      tab.click("Notebook")
+    },
+  )
 }
 
 test "random clicking never breaks the page" {
@@ -149,7 +147,7 @@ test "a saved column keeps the name that was printed in it, through the columns 
 
   tab.click("Next")
   tab.click(first_letter)
-  pencil(tab, ["Cut the street", "Cut the pet", "Cut the trouble", "Cut the temper"])
+  pencil(tab, Edits { ..all_cut, trade: :kept })
   print(tab)
   tab.click("Scrapbook")
   expect tab.texts(css(".scrap .printed-reply")) == [reply, "{bill} {flattery}"]

@@ -1,4 +1,5 @@
 import test_tabs { BrowserTab, css, open_tab, role }
+import ../rules/details { Edits, Treatment }
 import ../rules/facts { Street }
 import ../rules/saved_years { four_weeks_away, office_boy, reopened }
 import ../words/letter { letter_from }
@@ -24,7 +25,8 @@ fn expect_signed_everywhere(tab: BrowserTab, signature: Text) {
 
 test "a letter is signed with its street in the proof, the post and the scrapbook" {
   tab = open_tab("/")
-  pencil(tab, ["Answer Mrs Pargeter", "Cut the trade", "Cut the pet"])
+  tab.click("Answer Mrs Pargeter")
+  pencil(tab, Edits { trade: :cut, pet: :cut })
   expect signatures(tab) == ["— Much Provoked, of Church Walk"]
   expect tab.has_text(css(".signature"), "Mrs Pargeter (please print as “Much Provoked”)")
   print(tab)
@@ -33,13 +35,14 @@ test "a letter is signed with its street in the proof, the post and the scrapboo
 }
 
 test "a street that was blurred or cut is nowhere in the clipping" {
-  mark = each("Blur the street", "Cut the street")
+  street = each(Treatment.blurred, :cut)
   tab = open_tab("/")
-  pencil(tab, ["Answer Mrs Pargeter", "Cut the trade", "Cut the pet", mark])
+  tab.click("Answer Mrs Pargeter")
+  pencil(tab, Edits { street, trade: :cut, pet: :cut })
   expect signatures(tab) == ["— Much Provoked"]
   tab.click("Keep the street")
   expect signatures(tab) == ["— Much Provoked, of Church Walk"]
-  tab.click(mark)
+  pencil(tab, Edits { street })
   print(tab)
   expect_signed_everywhere(tab, "— Much Provoked")
   expect not tab.has_text(css(".clipping"), "Church Walk")
@@ -49,7 +52,8 @@ test "each proof is signed with its own writer's street" {
   tab = open_tab("/")
   tab.click("Answer Miss Thring")
   expect signatures(tab) == ["— Only Human, of Pudding Row"]
-  for step in ["Put it back", "Answer Miss Quill"] { tab.click(step) }
+  tab.click("Put it back")
+  tab.click("Answer Miss Quill")
   expect signatures(tab) == ["— Nonplussed, of Church Walk"]
 }
 
@@ -104,7 +108,8 @@ test "the longest signature stays inside its clipping on a phone, with its stree
   set_time_limit(2m)
   tab = after_exposing_miss_inchbald()
   tab.resize(each(320, 360, 400), 700)
-  for step in ["Next", "Answer Miss Jellicoe"] { tab.click(step) }
+  tab.click("Next")
+  tab.click("Answer Miss Jellicoe")
   expect_to_fit(tab, ".clipping")
   print(tab)
   tab.click("Print it anyway")

@@ -1,6 +1,8 @@
 import test_tabs { css, open_tab }
+import ../rules/details { Edits }
+import ../rules/samples { all_cut }
 import ./playing {
-  bill, flattery, last_letter, last_word, locks, open_after, open_saved, pencil, print,
+  advise, bill, flattery, last_letter, last_word, locks, open_after, open_saved, pencil, print,
 }
 
 with test_tabs
@@ -8,7 +10,7 @@ with test_tabs
 test "a column can't go to press until the reply is whole, and the proof shows what would be printed" {
   tab = open_tab("/")
   tab.click("Answer Mrs Pargeter")
-  pencil(tab, ["Blur the street", "Cut the trade", "Cut the pet", "Blur the trouble"])
+  pencil(tab, Edits { street: :blurred, trade: :cut, pet: :cut, trouble: :blurred })
   expect tab.texts(css(".worth b")) == ["8 copies"]
   tab.click(bill)
   expect tab.is_disabled("Send to press")
@@ -36,15 +38,8 @@ test "later in the year, what's printed is the proof that was read" {
   (tab, _) = open_after(9)
   tab.click("Next")
   tab.click(last_letter)
-  pencil(tab, [
-    "Blur the street",
-    "Cut the trade",
-    "Cut the pet",
-    "Blur the temper",
-    "Cut the trouble",
-    bill,
-    flattery,
-  ])
+  pencil(tab, Edits { street: :blurred, trade: :cut, pet: :cut, trouble: :cut, temper: :blurred })
+  advise(tab)
   tab.type(last_word, "Chin up.")
   proof_read = tab.texts(css(".clipping"))
   tab.click("Send to press")
@@ -67,7 +62,7 @@ test "a week that another tab has printed isn't printed again from an open quest
   tab.click("Answer Mrs Pargeter")
   print(tab)
   other = open_tab("/")
-  pencil(other, ["Cut the trade", "Cut the pet"])
+  pencil(other, Edits { trade: :cut, pet: :cut })
   other.click("Send to press")
   tab.click("Print it anyway")
   expect tab.texts(css(".week, .circulation")) == ["Week 2 of 52", "528"]
@@ -80,9 +75,7 @@ test "an open question prints nothing next week, even if the same person has wri
   tab.click("Answer {writer}")
   print(tab)
   other = open_tab("/")
-  pencil(other, [
-    "Cut the street", "Cut the trade", "Cut the pet", "Cut the trouble", "Cut the temper",
-  ])
+  pencil(other, all_cut)
   other.click("Send to press")
   other.click("Next")
   expect other.texts(css(".waiting strong")).has(writer)
@@ -108,7 +101,8 @@ test "a last word with a townsperson's name in it can't go to press, and stays i
   )
   tab = open_tab("/")
   tab.click("Answer Mrs Pargeter")
-  pencil(tab, ["Cut the trade", "Cut the pet", bill, flattery])
+  pencil(tab, Edits { trade: :cut, pet: :cut })
+  advise(tab)
   tab.type(last_word, words)
   for _ in 0..2 {
     expect tab.is_disabled("Send to press") and tab.value(last_word) == words
@@ -130,7 +124,7 @@ test "a last word that names nobody in town is printed, and is quoted whole" {
   words = each("Mind the crumbs.", "Mind the bramble.", longest_last_word)
   tab = open_tab("/")
   tab.click("Answer Mrs Pargeter")
-  pencil(tab, ["Cut the trade", "Cut the pet"])
+  pencil(tab, Edits { trade: :cut, pet: :cut })
   tab.type(last_word, words)
   expect tab.value(last_word) == words
   print(tab)
@@ -149,19 +143,19 @@ test "a letter that may expose its writer goes to press without a question" {
 
 test "the press asks first just when the outlook is certain, and names the writer" {
   set_time_limit(2m)
-  (writer, marks, outlook) = each(
-    ("Miss Thring", "Cut the street", "will be exposed"),
-    ("Miss Thring", "Blur the trade", "will be exposed"),
-    ("Miss Thring", "Cut the trouble", "will be exposed"),
-    ("Miss Thring", "Cut the temper", "will be exposed"),
-    ("Miss Thring", "Cut the trouble, Cut the temper", "is safe"),
-    ("Mrs Pargeter", "Cut the pet", "will be exposed"),
-    ("Mrs Pargeter", "Cut the trade", "may be exposed"),
-    ("Mrs Pargeter", "Cut the trade, Cut the pet", "is safe"),
+  (writer, edits, outlook) = each(
+    ("Miss Thring", Edits { street: :cut }, "will be exposed"),
+    ("Miss Thring", Edits { trade: :blurred }, "will be exposed"),
+    ("Miss Thring", Edits { trouble: :cut }, "will be exposed"),
+    ("Miss Thring", Edits { temper: :cut }, "will be exposed"),
+    ("Miss Thring", Edits { trouble: :cut, temper: :cut }, "is safe"),
+    ("Mrs Pargeter", Edits { pet: :cut }, "will be exposed"),
+    ("Mrs Pargeter", Edits { trade: :cut }, "may be exposed"),
+    ("Mrs Pargeter", Edits { trade: :cut, pet: :cut }, "is safe"),
   )
   tab = open_tab("/")
   tab.click("Answer {writer}")
-  pencil(tab, marks.split_text(", "))
+  pencil(tab, edits)
   expect tab.texts(css(".outlook strong")) == ["{writer} {outlook}."]
   print(tab)
 

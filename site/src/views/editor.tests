@@ -1,4 +1,6 @@
 import test_tabs { css, open_tab }
+import ../rules/details { Edits }
+import ../rules/samples { all_cut }
 import ./playing { marked, open_after, pencil }
 
 with test_tabs
@@ -12,13 +14,13 @@ test "the outlook and the map follow the pencil" {
     == ["Mrs Pargeter will be exposed. These details fit nobody else in town. Blur or cut some."]
   expect tab.count(css(".plot.ruled_out")) == 39
 
-  pencil(tab, ["Cut the trade"])
+  pencil(tab, Edits { trade: :cut })
   expect tab.texts(css(".outlook p")) == [
     "Mrs Pargeter may be exposed. Nobody else is sure to fit. 2 readers whose trouble you don’t know might.",
   ]
   expect marked(tab, "possible") == [1, 3]
 
-  pencil(tab, ["Cut the pet"])
+  pencil(tab, Edits { pet: :cut })
   expect tab.texts(css(".outlook p"))
     == ["Mrs Pargeter is safe. But 1 other reader will follow your advice, and 6 more might."]
   expect tab.texts(css(".outlook li")) == ["Mr Chudley, who has a proud lodger"]
@@ -29,9 +31,7 @@ test "the outlook and the map follow the pencil" {
 test "with only a blurred street left, half the town is sure to act, and no secret is shown" {
   tab = open_tab("/")
   tab.click("Answer Mrs Pargeter")
-  pencil(tab, [
-    "Blur the street", "Cut the trade", "Cut the pet", "Cut the trouble", "Cut the temper",
-  ])
+  pencil(tab, Edits { ..all_cut, street: :blurred })
   expect tab.texts(css(".outlook p"))
     == ["Mrs Pargeter is safe. But 19 other readers will follow your advice."]
   expect tab.texts(css(".outlook li"))[3..] == ["Mr Gammage, trouble unknown", "and 15 more"]
@@ -42,7 +42,7 @@ test "with only a blurred street left, half the town is sure to act, and no secr
 test "the pencil's marks outlast a reload, but don't carry over to another letter" {
   tab = open_tab("/")
   tab.click("Answer Mrs Pargeter")
-  tab.click("Cut the pet")
+  pencil(tab, Edits { pet: :cut })
   tab.reload()
   expect tab.attribute("Cut the pet", "aria-pressed") == "true"
   tab.click("Put it back")
@@ -55,7 +55,7 @@ test "later in the year, the map foresees from this week's town, and gives no se
   writer = year.postbag[0]
   tab.click("Next")
   tab.click("Answer {year.town[writer].name()}")
-  pencil(tab, ["Cut the street", "Cut the trade", "Cut the pet", "Cut the temper"])
+  pencil(tab, Edits { ..all_cut, trouble: :kept })
   for house, person in year.town {
     (mark, note) = if house == writer {
       ("writer", "wrote to you")
@@ -80,7 +80,7 @@ test "later in the year, the map foresees from this week's town, and gives no se
 test "the marked letter shows what's kept, what's struck out and what's put in" {
   tab = open_tab("/")
   tab.click("Answer Mrs Pargeter")
-  pencil(tab, ["Blur the pet", "Cut the trouble"])
+  pencil(tab, Edits { pet: :blurred, trouble: :cut })
   expect tab.texts(css(".sentence mark")) == ["in Church Walk", "a teacher", "dreadfully proud"]
   expect tab.texts(css(".sentence del"))
     == ["a cat", "I am plagued by my lodger, who neither pays nor leaves."]

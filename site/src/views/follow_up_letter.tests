@@ -1,15 +1,13 @@
 import test_tabs { BoundingBox, BrowserTab, css, open_tab, wait }
+import ../rules/details { Edits }
+import ../rules/samples { all_cut }
 import ../words/remarks { takes_it_for_an_answer }
 import ./playing {
-  after_a_month_away, cake, first_letter, mimicry, open_after, pencil, print, seaside, take_holiday,
-  tea,
+  after_a_month_away, cake, first_letter, mimicry, open_after, pencil, print, read_replies, seaside,
+  take_holiday, tea,
 }
 
 with test_tabs
-
-const cut_everything: List<Str> = [
-  "Cut the street", "Cut the trade", "Cut the pet", "Cut the trouble", "Cut the temper",
-]
 
 // The first paragraph of this person's follow-up, complaint or cancellation.
 fn opening(tab: BrowserTab, kind: Str, name: Str) -> Text {
@@ -34,7 +32,8 @@ fn opening_in_week(tab: BrowserTab, week: Int, kind: Str, name: Str) -> Text {
 
 test "someone who is answered and gives up in one week says that the answer did no good" {
   tab = after_a_month_away()
-  pencil(tab, ["Answer Miss Lovibond", "Cut the trade", "Cut the pet", "Cut the trouble"])
+  tab.click("Answer Miss Lovibond")
+  pencil(tab, Edits { trade: :cut, pet: :cut, trouble: :cut })
   print(tab, counsel: cake, manner: tea)
   expect tab.texts(css(".circulation")) == ["515"]
   expect tab.has_text(css(".follow-up", showing: "Miss Thring"), "no better")
@@ -49,12 +48,15 @@ test "someone who is answered and gives up in one week says that the answer did 
 
 test "someone who has had their answer takes the next column for a further one" {
   tab = open_tab("/")
-  pencil(tab, ["Answer Mrs Pargeter"] + cut_everything)
+  tab.click("Answer Mrs Pargeter")
+  pencil(tab, all_cut)
   print(tab, counsel: cake, manner: tea)
   tab.click("Open 35 more letters")
   expect takes_it_for_an_answer(opening(tab, "follow-up", "Miss Thring"))
 
-  pencil(tab, ["Next", "Answer Mrs Dimmock"] + cut_everything)
+  tab.click("Next")
+  tab.click("Answer Mrs Dimmock")
+  pencil(tab, all_cut)
   print(tab, counsel: cake, manner: tea)
   tab.click("Open 35 more letters")
   opened = opening(tab, "follow-up", "Miss Thring")
@@ -78,7 +80,8 @@ test "a cancellation remembers the advice that its sender took weeks before" {
 
 test "someone who has just asked for advice doesn't complain that she never asked" {
   tab = open_tab("/")
-  pencil(tab, ["Answer Mrs Pargeter"] + cut_everything[..4])
+  tab.click("Answer Mrs Pargeter")
+  pencil(tab, Edits { ..all_cut, temper: :kept })
   print(tab, counsel: seaside, manner: tea)
   expect tab.texts(css(".circulation")) == ["454"]
   opened = opening(tab, "complaint", "Miss Thring")
@@ -95,16 +98,19 @@ test "people remember being in print, and being made worse, months later" {
 
 test "a writer who was printed whole doesn't forgive the pencil" {
   tab = open_tab("/")
-  pencil(tab, ["Answer Mrs Pargeter"] + cut_everything)
+  tab.click("Answer Mrs Pargeter")
+  pencil(tab, all_cut)
   print(tab, counsel: cake, manner: tea)
-  pencil(tab, ["Next", "Answer Mr Larkspur"] + cut_everything)
+  tab.click("Next")
+  tab.click("Answer Mr Larkspur")
+  pencil(tab, all_cut)
   print(tab, counsel: mimicry)
-  pencil(
-    tab,
-    ["Next", "Answer Miss Bellwether"] + cut_everything.filter(mark => mark != "Cut the pet"),
-  )
+  tab.click("Next")
+  tab.click("Answer Miss Bellwether")
+  pencil(tab, Edits { ..all_cut, pet: :kept })
   print(tab, counsel: seaside)
-  pencil(tab, ["Next", "Answer Miss Thring"])
+  tab.click("Next")
+  tab.click("Answer Miss Thring")
   print(tab)
   expect tab.texts(css(".circulation")) == ["425"]
   opened = opening(tab, "follow-up", "Miss Thring")
@@ -114,7 +120,9 @@ test "a writer who was printed whole doesn't forgive the pencil" {
 test "letters read the same in the post and the scrapbook, through a reload and the rest of the year" {
   set_time_limit(2m)
   (tab, _) = open_after(14)
-  pencil(tab, ["Next", first_letter] + cut_everything[..4])
+  tab.click("Next")
+  tab.click(first_letter)
+  pencil(tab, Edits { ..all_cut, temper: :kept })
   print(tab, counsel: cake, manner: tea)
   tab.click(css("button.quiet", showing: "more letter"))
   every_letter = css("article:has(.stamp)")
@@ -124,7 +132,7 @@ test "letters read the same in the post and the scrapbook, through a reload and 
   tab.click("Next")
   take_holiday(tab, "For the rest of the year")
   tab.reload()
-  pencil(tab, ["Scrapbook", "Read the replies to week 15"])
+  read_replies(tab, 15)
   expect tab.texts(every_letter) == posted
 }
 
@@ -135,9 +143,10 @@ test "on a small phone, the scrapbook's replies keep each surname on one line" {
   set_time_limit(2m)
   tab = open_tab("/")
   tab.resize(320, 700)
-  pencil(tab, ["Answer Mrs Pargeter", "Cut the trade", "Cut the pet"])
+  tab.click("Answer Mrs Pargeter")
+  pencil(tab, Edits { trade: :cut, pet: :cut })
   print(tab, counsel: cake, manner: tea)
-  pencil(tab, ["Scrapbook", "Read the replies to week 1"])
+  read_replies(tab, 1)
   expect tab.texts(css(".bundle h3")) == ["Mrs Pargeter", "Mr Chudley", "Dr Okafor", "Mr Rumbold"]
   for name in tab.bounding_boxes(css(".bundle h3")) { expect name.height < two_lines_of_a_name }
   expect not tab.overflows_horizontally(css("html, .bundle"))
@@ -172,12 +181,11 @@ fn expect_whole_headings(tab: BrowserTab) {
 test "the whole town's headings are whole at every width, in the post and the scrapbook" {
   set_time_limit(3m)
   tab = open_tab("/")
-  pencil(tab, ["Answer Mrs Pargeter"] + cut_everything)
+  tab.click("Answer Mrs Pargeter")
+  pencil(tab, all_cut)
   print(tab, counsel: cake, manner: tea)
   tab.click("Open 35 more letters")
-  if each("post", "scrapbook") == "scrapbook" {
-    pencil(tab, ["Scrapbook", "Read the replies to week 1"])
-  }
+  if each("post", "scrapbook") == "scrapbook" { read_replies(tab, 1) }
 
   expect tab.count(css(".stamp")) == 40
   for width in [320, 340, 360, 375, 390, 412, 430, 480, 640, 900, 1280] {

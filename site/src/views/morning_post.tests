@@ -13,7 +13,7 @@ import ../words/remarks { takes_it_for_an_answer }
 import ./playing {
   after_a_month_away, after_exposing_miss_inchbald, after_the_lodger, aim_at_miss_quill,
   aim_at_miss_thring, bill, first_letter, flattery, job, last_word, marked, open_after, open_saved,
-  pencil, print, tea, vicar,
+  pencil, print, read_replies, tea, vicar,
 }
 import ./scenery { doorstep }
 
@@ -24,7 +24,7 @@ with test_tabs
 test "the post is from just those whom the details fit, and each quotes the printed reply" {
   tab = open_tab("/")
   tab.click("Answer Mrs Pargeter")
-  pencil(tab, ["Cut the trade", "Cut the trouble", "Cut the temper"])
+  pencil(tab, Edits { trade: :cut, trouble: :cut, temper: :cut })
   tab.type(last_word, `<b>"Chin" up</b> & {smile} 🙂`)
   print(tab)
 
@@ -54,7 +54,7 @@ test "the post is from just those whom the details fit, and each quotes the prin
 test "a trouble that a letter says was passed on is really at that house" {
   tab = open_tab("/")
   tab.click("Answer Mrs Pargeter")
-  pencil(tab, ["Cut the trade", "Cut the trouble", "Cut the temper"])
+  pencil(tab, Edits { trade: :cut, trouble: :cut, temper: :cut })
   print(tab, manner: vicar)
   expect tab.count(css(".trail")) == 1
   tab.hover(css(".plot.heir"))
@@ -85,7 +85,7 @@ test "an exposed writer is the only one to write" {
 test "one mistaken reader is named" {
   tab = open_tab("/")
   tab.click("Answer Miss Thring")
-  pencil(tab, ["Blur the street", "Cut the pet"])
+  pencil(tab, Edits { street: :blurred, pet: :cut })
   print(tab)
   expect tab.texts(css("h2")) == ["Mr Kettleby thought it was about him"]
 }
@@ -93,9 +93,7 @@ test "one mistaken reader is named" {
 test "a sackful of post is opened a few letters at first, and then all of it" {
   tab = open_tab("/")
   tab.click("Answer Miss Quill")
-  pencil(tab, [
-    "Cut the street", "Cut the trade", "Cut the pet", "Cut the trouble", "Cut the temper",
-  ])
+  pencil(tab, all_cut)
   print(tab)
   expect tab.texts(css("h2")) == ["The entire town thought it was about them"]
   expect tab.count(css(".follow-up")) == 5
@@ -106,7 +104,7 @@ test "a sackful of post is opened a few letters at first, and then all of it" {
 test "the post waits through a reload, and next week starts with a clean desk and what was learned" {
   tab = open_tab("/")
   tab.click("Answer Mrs Pargeter")
-  pencil(tab, ["Cut the trade", "Cut the pet"])
+  pencil(tab, Edits { trade: :cut, pet: :cut })
   print(tab)
   tab.reload()
   tab.click("On to this week’s letters")
@@ -177,8 +175,7 @@ test "each week's sales add up to what the masthead moved by, through a fall and
   for week in 1..=7 {
     // The first six go to the whole town, and the last is good advice about a brazen sister.
     tab.click(first_letter)
-    pencil(tab, ["Cut the street", "Cut the trade", "Cut the pet"])
-    if week <= 6 { pencil(tab, ["Cut the trouble", "Cut the temper"]) }
+    pencil(tab, if week <= 6 { all_cut } else { Edits { street: :cut, trade: :cut, pet: :cut } })
     print(tab, counsel: if week <= 6 { bill } else { job })
 
     circulations.extend(figures(tab, ".circulation"))
@@ -200,7 +197,7 @@ fn openings(tab: BrowserTab) -> Map<Text, Text> {
 test "a reader whose own letter was passed over takes the column for the answer to it" {
   tab = open_tab("/")
   tab.click("Answer Mrs Pargeter")
-  pencil(tab, ["Cut the trade", "Cut the trouble", "Cut the temper"])
+  pencil(tab, Edits { trade: :cut, trouble: :cut, temper: :cut })
   print(tab)
 
   opened = openings(tab)
@@ -215,9 +212,7 @@ test "a reader whose own letter was passed over takes the column for the answer 
 test "two readers whose letters were passed over say so in different words" {
   tab = open_tab("/")
   tab.click("Answer Mrs Pargeter")
-  pencil(tab, [
-    "Cut the street", "Cut the trade", "Cut the pet", "Cut the trouble", "Cut the temper",
-  ])
+  pencil(tab, all_cut)
   print(tab)
   tab.click("Open 35 more letters")
 
@@ -229,7 +224,7 @@ test "two readers whose letters were passed over say so in different words" {
 
 test "the sales name whoever was settled, and pay for it on top of the usual" {
   tab = after_the_lodger()
-  pencil(tab, aim_at_miss_quill)
+  aim_at_miss_quill(tab)
   print(tab, counsel: job)
   expect tab.texts(css("h2")) == ["2 other readers thought it was about them"]
   expect tab.texts(css(".circulation, .sales dd")) == ["549", "+8", "+10", "+2", "−5", "+6", "+21"]
@@ -239,7 +234,7 @@ test "the sales name whoever was settled, and pay for it on top of the usual" {
 test "one person can be settled at their last chance while another gives up" {
   tab = after_a_month_away()
   expect tab.texts(css(".circulation")) == ["509"]
-  pencil(tab, aim_at_miss_thring)
+  aim_at_miss_thring(tab)
   print(tab, manner: tea)
   expect tab.texts(css(".circulation, .sales div:has(small) > *"))
     == ["525", "Settled from the tray (Miss Thring)", "+6", "Gave up waiting (Mrs Pargeter)", "−8"]
@@ -256,7 +251,7 @@ test "those who give up cost copies even in the week of an exposure" {
 
 test "a reader who has waited in the tray takes the column for their answer, come at last" {
   tab = after_the_lodger()
-  pencil(tab, aim_at_miss_quill)
+  aim_at_miss_quill(tab)
   print(tab, counsel: job)
   opened = openings(tab)
   expect opened.keys().filter(name => takes_it_for_an_answer(opened[name])) == ["Miss Quill"]
@@ -267,15 +262,13 @@ test "a reader who has waited in the tray takes the column for their answer, com
 
 test "someone landed with a trouble complains, in the post and the scrapbook, but hasn't acted" {
   tab = after_the_lodger()
-  pencil(tab, aim_at_miss_quill)
+  aim_at_miss_quill(tab)
   tab.type(last_word, "<i>Do</i> try.")
   print(tab, counsel: job)
   expect tab.count(css(".follow-up")) == 3
   expect tab.texts(css(".follow-up:has(.passed_on) header :is(h3, small)"))
     == ["Mr Gammage", "Did not write it, and had a forgetful sister"]
-  if each("post", "scrapbook") == "scrapbook" {
-    pencil(tab, ["Scrapbook", "Read the replies to week 2"])
-  }
+  if each("post", "scrapbook") == "scrapbook" { read_replies(tab, 2) }
 
   expect tab.texts(css(".complaint :is(h3, small, p)")) == [
     "Miss Bellwether",
@@ -289,11 +282,9 @@ test "someone landed with a trouble complains, in the post and the scrapbook, bu
 
 test "someone who gives up cancels, in the post and the scrapbook, but hasn't acted" {
   tab = after_a_month_away()
-  pencil(tab, aim_at_miss_thring)
+  aim_at_miss_thring(tab)
   print(tab, manner: tea)
-  if each("post", "scrapbook") == "scrapbook" {
-    pencil(tab, ["Scrapbook", "Read the replies to week 5"])
-  }
+  if each("post", "scrapbook") == "scrapbook" { read_replies(tab, 5) }
 
   expect tab.texts(css(".cancellation :is(h3, p)")) == [
     "Mrs Pargeter",
@@ -323,7 +314,8 @@ test "a sackful of cancellations is opened a few at first, and then all of it" {
 
 test "a mistaken reader's list closes the lodger with a comma" {
   tab = open_tab("/")
-  pencil(tab, ["Answer Mrs Pargeter", "Cut the trade", "Cut the pet"])
+  tab.click("Answer Mrs Pargeter")
+  pencil(tab, Edits { trade: :cut, pet: :cut })
   print(tab)
   expect tab.has_text(
     css(".follow-up", showing: "Mr Chudley"),
@@ -338,7 +330,8 @@ test "an exposed writer's list closes the lodger with a comma, but not an admire
     "I am plagued by my lodger, who neither pays nor leaves, and the person who vexes me is painfully timid.",
   )
 
-  for step in ["Next", "Answer Miss Jellicoe"] { tab.click(step) }
+  tab.click("Next")
+  tab.click("Answer Miss Jellicoe")
   print(tab)
   tab.click("Print it anyway")
   expect tab.has_text(

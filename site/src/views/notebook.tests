@@ -1,4 +1,5 @@
 import test_tabs { css, open_tab }
+import ../rules/details { Edits }
 import ./playing { open_after, pencil, print }
 
 with test_tabs
@@ -12,7 +13,7 @@ test "the address book shows confided troubles, and learns more from the follow-
 
   tab.click("Desk")
   tab.click("Answer Mrs Pargeter")
-  pencil(tab, ["Cut the trade", "Cut the trouble", "Cut the temper"])
+  pencil(tab, Edits { trade: :cut, trouble: :cut, temper: :cut })
   print(tab)
   tab.click("Notebook")
   tab.type(css("input[type=search]"), "Entwistle")

@@ -2,14 +2,15 @@ import json
 import test_tabs { BrowserTab, css, open_tab, role }
 import ../rules/advice { Manner, Reply }
 import ../rules/column { Draft }
+import ../rules/details { Edits }
 import ../rules/game { Game }
 import ../rules/samples { all_cut }
 import ../rules/saved_years { a_year_away, four_weeks_away }
 import ../rules/year { replay }
 import ./playing {
-  after_a_month_away, after_the_lodger, aim_at_miss_quill, aim_at_miss_thring, begin_new_year,
-  begun, bill, cake, first_letter, flattery, job, marked, open_after, open_saved, pencil, print,
-  seaside, tea, tray_shown,
+  advise, after_a_month_away, after_the_lodger, aim_at_miss_quill, aim_at_miss_thring,
+  begin_new_year, begun, bill, cake, first_letter, job, marked, open_after, open_saved, pencil,
+  print, seaside, tea, tray_shown,
 }
 
 with test_tabs
@@ -41,7 +42,7 @@ test "those who were passed over wait, and are at hand while choosing and while 
 
 test "someone who is settled leaves, and those with the fewest columns left come first" {
   tab = after_the_lodger()
-  pencil(tab, aim_at_miss_quill)
+  aim_at_miss_quill(tab)
   print(tab, counsel: job)
   tab.click("Next")
   if each("at once", "after a reload") == "after a reload" { tab.reload() }
@@ -56,7 +57,8 @@ test "someone who is settled leaves, and those with the fewest columns left come
 
 test "someone who is mended in the week that they're passed over never joins" {
   tab = open_tab("/")
-  pencil(tab, ["Answer Mrs Pargeter", "Cut the trade", "Cut the trouble", "Cut the temper"])
+  tab.click("Answer Mrs Pargeter")
+  pencil(tab, Edits { trade: :cut, trouble: :cut, temper: :cut })
   print(tab, counsel: seaside)
   expect tab.texts(css(".circulation")) == ["500"] and tab.count(css(".sales small")) == 0
   tab.click("Next")
@@ -82,7 +84,7 @@ test "Cyril's columns fill the tray, and someone with two grievances is there fo
 
 test "someone who is made worse at their last chance starts to wait afresh" {
   tab = after_a_month_away()
-  pencil(tab, aim_at_miss_thring)
+  aim_at_miss_thring(tab)
   print(tab, counsel: cake)
   expect tab.texts(css(".circulation, .sales small")) == ["487", "(Mrs Pargeter)"]
   tab.click("Next")
@@ -92,7 +94,7 @@ test "someone who is made worse at their last chance starts to wait afresh" {
 
 test "someone who passes their trouble on leaves unsettled, and its heir joins" {
   tab = after_a_month_away()
-  pencil(tab, aim_at_miss_thring)
+  aim_at_miss_thring(tab)
   print(tab)
   expect tab.texts(css(".circulation, .sales small")) == ["487", "(Mrs Pargeter)"]
   tab.click("Next")
@@ -105,7 +107,8 @@ test "an exposed writer doesn't join" {
   tab = after_a_month_away()
   tab.click("Answer Miss Inchbald")
   print(tab)
-  pencil(tab, ["Print it anyway", "Next"])
+  tab.click("Print it anyway")
+  tab.click("Next")
   expect row_of(tab, "Miss Inchbald").is_empty() and row_of(tab, "Miss Lovibond").size == 1
 }
 
@@ -119,7 +122,7 @@ test "a save from before the tray opens as it was, and fills the tray from its n
   tab = open_saved(four_weeks_away)
   expect tab.texts(css(".circulation, #tray p")) == ["509", "Nobody is waiting."]
   expect tab.count(role(:alert)) == 0 and begun(tab) == ["Miss Inchbald"]
-  pencil(tab, aim_at_miss_thring)
+  aim_at_miss_thring(tab)
   print(tab, manner: tea)
   expect tab.texts(css(".circulation")) == ["527"] and tab.count(css(".sales small")) == 0
   tab.click("Next")
@@ -187,13 +190,13 @@ test "the page names whom the draft would reach as the pencil moves, whatever th
   tab = after_the_lodger()
   tab.click("Answer Mrs Blenkin")
   expect tab.texts(css(".reach")) == ["This reaches nobody else in the tray."]
-  pencil(tab, aim_at_miss_quill[1..])
+  pencil(tab, Edits { street: :cut, pet: :cut, temper: :cut })
   expect tab.texts(css(".reach")) == ["In the tray, this reaches Miss Quill."]
 
   foreseen = tab.texts(css(".reach, .outlook, #tray"))
-  pencil(tab, [each(job, bill), flattery])
+  advise(tab, counsel: each(job, bill))
   expect tab.texts(css(".reach, .outlook, #tray")) == foreseen
-  pencil(tab, ["Cut the trade", "Cut the trouble"])
+  pencil(tab, Edits { trade: :cut, trouble: :cut })
   expect tab.texts(css(".reach")) == ["In the tray, this reaches Miss Quill and Miss Thring."]
 }
 
@@ -204,7 +207,7 @@ test "it names all of a full tray, but not a writer who is in it" {
   writer = tab.texts(css(".waiting strong")).first_where(name => waiting.has(name))
     else panic("no writer is waiting")
   tab.click("Answer {writer}")
-  for topic in ["street", "trade", "pet", "trouble", "temper"] { tab.click("Cut the {topic}") }
+  pencil(tab, all_cut)
   expect tab.texts(css(".reach b"))[0].replace(" and ", ", ")
     == waiting.filter(name => name != writer).join(", ")
 }

@@ -1,7 +1,9 @@
-// Steps that the page tests share.
+// How the page tests play. A move of one click is a plain `tab.click`, and each longer one is a
+// function here.
 import json
 import test_tabs { BrowserTab, css, open_tab }
 import ../rules/advice { Counsel, Manner }
+import ../rules/details { Edits }
 import ../rules/game { Game }
 import ../rules/year { Issue, Year, replay }
 
@@ -36,20 +38,30 @@ pub fn open_after(weeks: Int) -> (BrowserTab, Year) {
   (open_saved(json.encode(game)), replay(game.seed, game.drafts))
 }
 
-pub fn pencil(tab: BrowserTab, marks: [Str]) {
-  for mark in marks { tab.click(mark) }
+// Makes these blurs and cuts on the letter on the desk, and leaves its other details as they are.
+pub fn pencil(tab: BrowserTab, edits: Edits) {
+  for (treatment, detail) in [
+    (edits.street, "street"),
+    (edits.trade, "trade"),
+    (edits.pet, "pet"),
+    (edits.trouble, "trouble"),
+    (edits.temper, "temper"),
+  ] {
+    match treatment {
+      :kept => {}
+      :blurred => tab.click("Blur the {detail}")
+      :cut => tab.click("Cut the {detail}")
+    }
+  }
 }
 
-// The houses that have this mark on the map, in order.
-pub fn marked(tab: BrowserTab, mark: Str) -> List<Int> {
-  List
-    .filled_by(40, house => Int(house))
-    .filter(house => tab.count(css("#house-{house}.{mark}")) == 1)
+pub fn advise(tab: BrowserTab, counsel: Str = bill, manner: Str = flattery) {
+  tab.click(counsel)
+  tab.click(manner)
 }
 
 pub fn print(tab: BrowserTab, counsel: Str = bill, manner: Str = flattery) {
-  tab.click(counsel)
-  tab.click(manner)
+  advise(tab, counsel: counsel, manner: manner)
   tab.click("Send to press")
 }
 
@@ -62,6 +74,18 @@ pub fn begin_new_year(tab: BrowserTab) {
   tab.click("Scrapbook")
   tab.click("Begin a new year")
   tab.click("Throw it out")
+}
+
+pub fn read_replies(tab: BrowserTab, week: Int) {
+  tab.click("Scrapbook")
+  tab.click("Read the replies to week {week}")
+}
+
+// The houses that have this mark on the map, in order.
+pub fn marked(tab: BrowserTab, mark: Str) -> List<Int> {
+  List
+    .filled_by(40, house => Int(house))
+    .filter(house => tab.count(css("#house-{house}.{mark}")) == 1)
 }
 
 // The letter on the desk: its five marks, then the advice that's chosen, and then the last word.
@@ -80,16 +104,18 @@ pub fn begun(tab: BrowserTab) -> List<Text> { tab.texts(css(".waiting:has(.begun
 // Week 2 of the first town, with Miss Thring and Miss Quill passed over.
 pub fn after_the_lodger() -> BrowserTab {
   tab = open_tab("/")
-  pencil(tab, ["Answer Mrs Pargeter", "Cut the trade", "Cut the pet"])
+  tab.click("Answer Mrs Pargeter")
+  pencil(tab, Edits { trade: :cut, pet: :cut })
   print(tab)
   tab.click("Next")
   tab
 }
 
-// In that week, these marks reach Miss Quill.
-pub const aim_at_miss_quill: List<Str> = [
-  "Answer Mrs Blenkin", "Cut the street", "Cut the pet", "Cut the temper",
-]
+// In that week, this letter reaches Miss Quill.
+pub fn aim_at_miss_quill(tab: BrowserTab) {
+  tab.click("Answer Mrs Blenkin")
+  pencil(tab, Edits { street: :cut, pet: :cut, temper: :cut })
+}
 
 // Week 5 of the first town, which is the last chance for Mrs Pargeter and Miss Thring.
 pub fn after_a_month_away() -> BrowserTab {
@@ -99,14 +125,11 @@ pub fn after_a_month_away() -> BrowserTab {
   tab
 }
 
-// In that week, these marks reach Miss Thring.
-pub const aim_at_miss_thring: List<Str> = [
-  "Answer Miss Inchbald",
-  "Cut the street",
-  "Cut the trade",
-  "Cut the trouble",
-  "Blur the pet",
-]
+// In that week, this letter reaches Miss Thring.
+pub fn aim_at_miss_thring(tab: BrowserTab) {
+  tab.click("Answer Miss Inchbald")
+  pencil(tab, Edits { street: :cut, trade: :cut, pet: :blurred, trouble: :cut })
+}
 
 // The morning after, in that week, Miss Inchbald's letter is printed whole and exposes her.
 pub fn after_exposing_miss_inchbald() -> BrowserTab {

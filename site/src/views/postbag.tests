@@ -1,7 +1,8 @@
 import test_tabs { BrowserTab, css, open_tab }
+import ../rules/samples { all_cut }
 import ./playing {
-  begin_new_year, begun, bill, flattery, last_word, no_work, open_saved, pencil, take_holiday,
-  work_shown,
+  advise, begin_new_year, begun, bill, flattery, last_word, no_work, open_saved, pencil, print,
+  take_holiday, work_shown,
 }
 
 with test_tabs
@@ -22,30 +23,30 @@ test "the first postbag has a ladder, a lodger and a sister" {
 test "each letter keeps its own work when it's put back, and through a reload" {
   tab = open_tab("/")
   tab.click("Answer Mrs Pargeter")
-  pencil(tab, ["Cut the trade", "Cut the pet", bill, flattery])
+  pencil(tab, Edits { trade: :cut, pet: :cut })
+  advise(tab)
   tab.type(last_word, "Chin up.")
   tab.click("Put it back")
   expect begun(tab) == ["Mrs Pargeter"]
 
   tab.click("Answer Miss Quill")
   expect work_shown(tab) == no_work
-  pencil(tab, ["Blur the street", "Put it back"])
+  pencil(tab, Edits { street: :blurred })
+  tab.click("Put it back")
   tab.reload()
   expect begun(tab) == ["Mrs Pargeter", "Miss Quill"]
 
   tab.click("Answer Miss Quill")
   expect work_shown(tab) == ["Blur Keep Keep Keep Keep", ""]
-  pencil(tab, ["Put it back", "Answer Mrs Pargeter"])
+  tab.click("Put it back")
+  tab.click("Answer Mrs Pargeter")
   expect work_shown(tab) == ["Keep Cut Cut Keep Keep", bill, flattery, "Chin up."]
 
-  pencil(tab, ["Send to press", "Next"])
+  tab.click("Send to press")
+  tab.click("Next")
   expect tab.texts(css(".week, .circulation")) == ["Week 2 of 52", "528"]
   expect tab.count(css(".waiting")) == 3 and begun(tab).is_empty()
 }
-
-const cut_everything: List<Str> = [
-  "Cut the street", "Cut the trade", "Cut the pet", "Cut the trouble", "Cut the temper",
-]
 
 // In this town, the first writer writes again in week 2 if every detail of her letter is cut.
 const writes_again = `{"seed":12}`
@@ -56,7 +57,7 @@ fn save_in(tab: BrowserTab) -> Text { tab.stored(:local, "aunt-prudence") else p
 fn do_work(tab: BrowserTab, kind: Int, writer: Str) -> List<Text> {
   match kind % 4 {
     0 => {
-      tab.click("Blur the pet")
+      pencil(tab, Edits { pet: :blurred })
       ["Keep Keep Blur Keep Keep", ""]
     }
     1 => {
@@ -102,8 +103,12 @@ test "every kind of work stays with its own letter, in any tab" {
 
 test "a letter that has only been looked at isn't begun" {
   tab = open_tab("/")
-  pencil(tab, ["Answer Miss Quill", "Put it back"])
-  pencil(tab, ["Answer Miss Thring", "Cut the pet", "Keep the pet", "Put it back"])
+  tab.click("Answer Miss Quill")
+  tab.click("Put it back")
+  tab.click("Answer Miss Thring")
+  pencil(tab, Edits { pet: :cut })
+  tab.click("Keep the pet")
+  tab.click("Put it back")
   expect tab.count(css(".waiting")) == 3 and begun(tab).is_empty()
 }
 
@@ -120,17 +125,24 @@ test "the press, a holiday and a new year each clear all three letters" {
   for writer in writers {
     tab.click("Answer {writer}")
     tab.type(last_word, "Unsent.")
-    pencil(tab, ["Cut the pet", bill, flattery, "Put it back"])
+    pencil(tab, Edits { pet: :cut })
+    advise(tab)
+    tab.click("Put it back")
   }
 
   match way {
     "the press" => {
       tab.click("Answer {writers[0]}")
       tab.type(last_word, "Sent.")
-      pencil(tab, cut_everything + ["Send to press", "Next"])
+      pencil(tab, all_cut)
+      tab.click("Send to press")
+      tab.click("Next")
       expect tab.texts(css(".waiting strong")).has(writers[0])
     }
-    "a holiday" => pencil(tab, ["For 4 weeks", "Go on holiday", "Next"])
+    "a holiday" => {
+      take_holiday(tab, "For 4 weeks")
+      tab.click("Next")
+    }
     else => begin_new_year(tab)
   }
 
@@ -147,9 +159,13 @@ test "work in a tab that has fallen behind doesn't land on another letter, or in
   behind.click("Answer {writers[0]}")
   ahead.store(:local, "aunt-prudence", save_in(behind))
   if is_next_week {
-    pencil(ahead, cut_everything + [bill, flattery, "Send to press", "Next", "Answer {writers[0]}"])
+    pencil(ahead, all_cut)
+    print(ahead)
+    ahead.click("Next")
+    ahead.click("Answer {writers[0]}")
   } else {
-    pencil(ahead, ["Put it back", "Answer {writers[1]}"])
+    ahead.click("Put it back")
+    ahead.click("Answer {writers[1]}")
   }
 
   behind.store(:local, "aunt-prudence", save_in(ahead), is_heard: false)
@@ -161,7 +177,11 @@ test "a damaged save that opens in an earlier week doesn't bring a later week's 
   tab = open_saved(writes_again)
   writer = tab.texts(css(".waiting strong"))[0]
   tab.click("Answer {writer}")
-  pencil(tab, cut_everything + [bill, flattery, "Send to press", "Next", "Answer {writer}", bill])
+  pencil(tab, all_cut)
+  print(tab)
+  tab.click("Next")
+  tab.click("Answer {writer}")
+  tab.click(bill)
 
   damaged = open_saved(save_in(tab).replace(`"drafts":[{"writer":14,`, `"drafts":[{"writer":1,`))
   expect damaged.texts(css(".week")) == ["Week 1 of 52"] and work_shown(damaged) == no_work
@@ -188,6 +208,8 @@ test "an older save opens on its half-written reply, which stays with that lette
 
 test "an older save's work doesn't come back once it has been undone" {
   tab = open_saved(half_written.replace(`"counsel":"bill","own_words":"Chin "`, `"own_words":""`))
-  pencil(tab, ["Keep the pet", "Put it back", "Answer Mrs Pargeter"])
+  tab.click("Keep the pet")
+  tab.click("Put it back")
+  tab.click("Answer Mrs Pargeter")
   expect work_shown(tab) == no_work
 }

@@ -1,6 +1,8 @@
 import test_tabs { BrowserTab, css, open_tab }
+import ../rules/details { Edits }
+import ../rules/samples { all_cut }
 import ./playing {
-  after_the_lodger, begin_new_year, bill, flattery, last_letter, pencil, print, take_holiday,
+  advise, after_the_lodger, begin_new_year, bill, last_letter, pencil, print, take_holiday,
 }
 
 with test_tabs
@@ -22,7 +24,9 @@ fn bring_up(tab: BrowserTab, question: Question) -> Text {
     }
     :new_year => {
       take_holiday(tab, "For 4 weeks")
-      for step in ["Next", "Scrapbook", "Begin a new year"] { tab.click(step) }
+      tab.click("Next")
+      tab.click("Scrapbook")
+      tab.click("Begin a new year")
       "Throw it out"
     }
   }
@@ -33,16 +37,8 @@ fn play(tab: BrowserTab, move: Move) {
   match move {
     :begin_a_reply | :print_a_column => {
       tab.click(last_letter)
-      for step in [
-        "Cut the trade",
-        "Cut the pet",
-        "Cut the trouble",
-        "Cut the temper",
-        bill,
-        flattery,
-      ] {
-        tab.click(step)
-      }
+      pencil(tab, Edits { ..all_cut, street: :kept })
+      advise(tab)
 
       if move == :print_a_column { tab.click("Send to press") }
     }
@@ -92,22 +88,32 @@ test "a holiday's question says how many columns Cyril will write" {
   tab = open_tab("/")
   tab.click("For the rest of the year")
   expect asked(tab) == about_a_holiday("52 columns")
-  pencil(tab, ["Stay", "For 4 weeks"])
+  tab.click("Stay")
+  tab.click("For 4 weeks")
   expect asked(tab) == about_a_holiday("4 columns")
-  pencil(tab, ["Go on holiday", "Next", "For the rest of the year"])
+  tab.click("Go on holiday")
+  tab.click("Next")
+  tab.click("For the rest of the year")
   expect tab.texts(css(".week")) == ["Week 5 of 52"]
   expect asked(tab)
     == about_a_holiday("48 columns", warnings: " 14 people are waiting in the tray.")
-  pencil(tab, ["Go on holiday", "Scrapbook"])
+  tab.click("Go on holiday")
+  tab.click("Scrapbook")
   expect tab.count(css(".scrap")) == 52
 }
 
 test "a holiday's question says how many are waiting, and that begun letters will be cleared" {
   tab = after_the_lodger()
   waiting = " 2 people are waiting in the tray."
-  pencil(tab, ["Answer Mrs Blenkin", "Put it back", "For 4 weeks"])
+  tab.click("Answer Mrs Blenkin")
+  tab.click("Put it back")
+  tab.click("For 4 weeks")
   expect asked(tab) == about_a_holiday("4 columns", warnings: waiting)
-  pencil(tab, ["Stay", "Answer Mrs Blenkin", bill, "Put it back", "For 4 weeks"])
+  tab.click("Stay")
+  tab.click("Answer Mrs Blenkin")
+  tab.click(bill)
+  tab.click("Put it back")
+  tab.click("For 4 weeks")
   expect asked(tab) == about_a_holiday(
     "4 columns",
     warnings: "{waiting} Your work on 1 begun letter will be cleared.",
@@ -116,7 +122,12 @@ test "a holiday's question says how many are waiting, and that begun letters wil
 
 test "it warns of begun letters when nobody is waiting too" {
   tab = open_tab("/")
-  for name in ["Miss Quill", "Miss Thring"] { pencil(tab, ["Answer {name}", bill, "Put it back"]) }
+  for name in ["Miss Quill", "Miss Thring"] {
+    tab.click("Answer {name}")
+    tab.click(bill)
+    tab.click("Put it back")
+  }
+
   tab.click("For 4 weeks")
   expect asked(tab)
     == about_a_holiday("4 columns", warnings: " Your work on 2 begun letters will be cleared.")
@@ -135,7 +146,8 @@ test "a new year's question says that the scrapbook will be thrown out" {
 
 test "an exposure's question says who will be exposed" {
   tab = open_tab("/")
-  pencil(tab, ["Answer Miss Thring", "Cut the street"])
+  tab.click("Answer Miss Thring")
+  pencil(tab, Edits { street: :cut })
   print(tab)
   expect asked(tab) == [
     "Expose Miss Thring?",

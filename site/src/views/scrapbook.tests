@@ -1,6 +1,7 @@
 import test_tabs { BrowserTab, css, open_tab }
 import ../rules/advice { Outcome }
 import ../rules/column { Column, Role }
+import ../rules/details { Edits }
 import ../rules/saved_years { office_boy, one_exposure, reopened, two_troubles }
 import ../rules/town { House, Person, houses, surnames_in }
 import ../rules/tray { leavers }
@@ -19,7 +20,7 @@ with test_tabs
 fn after_two_weeks() -> BrowserTab {
   tab = open_tab("/")
   tab.click("Answer Mrs Pargeter")
-  pencil(tab, ["Cut the trade", "Cut the trouble", "Cut the temper"])
+  pencil(tab, Edits { trade: :cut, trouble: :cut, temper: :cut })
   print(tab)
   tab.click("Next")
   tab.click("Answer Mrs Eames")
@@ -171,7 +172,7 @@ test "replies that were left open don't open again by themselves in another year
 
 test "a column names the settled and those who gave up, also when following one of them" {
   tab = after_a_month_away()
-  pencil(tab, aim_at_miss_thring)
+  aim_at_miss_thring(tab)
   print(tab, manner: tea)
   tab.click("Scrapbook")
   notes: List<Text> = [

@@ -1,6 +1,6 @@
 import test_tabs { css, open_tab }
 import ../rules/year { Year }
-import ./playing { open_after }
+import ./playing { open_after, take_holiday }
 
 with test_tabs
 
@@ -89,13 +89,16 @@ test "the map's key comes back once the keyboard has passed through the map" {
 
 test "a look round any map leaves the screen as it was, by mouse or by keyboard" {
   tab = open_tab("/")
-  steps: List<Text> = each(
-    [],
-    ["Answer Mrs Pargeter"],
-    ["For 4 weeks", "Go on holiday"],
-    ["For the rest of the year", "Go on holiday", "Next"],
-  )
-  for step in steps { tab.click(step) }
+  match each("the postbag", "a letter", "the post", "the reckoning") {
+    "the postbag" => {}
+    "a letter" => tab.click("Answer Mrs Pargeter")
+    "the post" => take_holiday(tab, "For 4 weeks")
+    else => {
+      take_holiday(tab, "For the rest of the year")
+      tab.click("Next")
+    }
+  }
+
   key = tab.texts(css("figcaption"))
   if each("mouse", "keyboard") == "mouse" {
     tab.hover(css("#house-0"))
