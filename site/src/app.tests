@@ -3,9 +3,9 @@ import ./rules/details { Edits }
 import ./rules/samples { all_cut }
 import ./rules/saved_years { one_exposure }
 import ./views/playing {
-  advise, begin_new_year, bill, first_letter, flattery, last_word, open_after, open_saved, pencil,
-  print, take_holiday,
+  advise, begin_new_year, bill, first_letter, flattery, last_word, pencil, print, take_holiday,
 }
+import ./views/saves { open_after, open_saved }
 
 with test_tabs
 
@@ -38,9 +38,7 @@ test "a double click on the press prints one column" {
 
 test "a damaged save still leaves a game to play" {
   for text in ["not JSON", `{"desk":{"writer":40}}`, `{"desk":{"writer":1}}`] {
-    tab = open_tab("/")
-    tab.store(:local, "aunt-prudence", text)
-    tab.reload()
+    tab = open_saved(text)
     expect tab.count(css(".waiting")) == 3
     tab.close()
   }

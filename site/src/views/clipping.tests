@@ -3,9 +3,8 @@ import ../rules/details { Edits, Treatment }
 import ../rules/facts { Street }
 import ../rules/saved_years { four_weeks_away, office_boy, reopened }
 import ../words/letter { letter_from }
-import ./playing {
-  after_a_month_away, after_exposing_miss_inchbald, begun, open_saved, pencil, print,
-}
+import ./playing { after_a_month_away, after_exposing_miss_inchbald, begun, pencil, print }
+import ./saves { open_saved }
 
 with test_tabs
 

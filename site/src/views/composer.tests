@@ -1,9 +1,8 @@
 import test_tabs { css, open_tab }
 import ../rules/details { Edits }
 import ../rules/samples { all_cut }
-import ./playing {
-  advise, bill, flattery, last_letter, last_word, locks, open_after, open_saved, pencil, print,
-}
+import ./playing { advise, bill, flattery, last_letter, last_word, locks, pencil, print }
+import ./saves { open_after, open_saved }
 
 with test_tabs
 

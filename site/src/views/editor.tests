@@ -1,7 +1,8 @@
 import test_tabs { css, open_tab }
 import ../rules/details { Edits }
 import ../rules/samples { all_cut }
-import ./playing { marked, open_after, pencil }
+import ./playing { marked, pencil }
+import ./saves { open_after }
 
 with test_tabs
 

@@ -3,9 +3,10 @@ import ../rules/details { Edits }
 import ../rules/samples { all_cut }
 import ../words/remarks { takes_it_for_an_answer }
 import ./playing {
-  after_a_month_away, cake, first_letter, mimicry, open_after, pencil, print, read_replies, seaside,
+  after_a_month_away, cake, first_letter, mimicry, pencil, print, read_replies, seaside,
   take_holiday, tea,
 }
+import ./saves { open_after }
 
 with test_tabs
 

@@ -1,21 +1,18 @@
-import json
 import test_tabs { BrowserTab, css, open_tab }
-import ../rules/advice { Outcome, Reply }
-import ../rules/column { Draft }
+import ../rules/advice { Outcome }
 import ../rules/details { Edits }
-import ../rules/game { Game }
 import ../rules/samples { all_cut }
 import ../rules/town { House, houses }
-import ../rules/year { replay }
 import ../words/follow_up { follow_up }
 import ../words/letter { letter_from }
 import ../words/remarks { takes_it_for_an_answer }
 import ./playing {
   after_a_month_away, after_exposing_miss_inchbald, after_the_lodger, aim_at_miss_quill,
-  aim_at_miss_thring, bill, first_letter, flattery, job, last_word, marked, open_after, open_saved,
-  pencil, print, read_replies, tea, vicar,
+  aim_at_miss_thring, bill, first_letter, flattery, job, last_word, marked, pencil, print,
+  read_replies, tea, vicar,
 }
 import ./scenery { doorstep }
+import ./saves { Turn, game_of, open_after, open_game }
 
 with test_tabs
 
@@ -146,22 +143,13 @@ test "later in the year, the post and the scrapbook show each reader's own lette
 }
 
 // Every detail is cut every week, so the whole town acts and sales soon fall to nothing.
-fn ruinous_game(seed: Int, weeks: Int) -> Game {
-  var game = Game(seed: seed)
-  for _ in 0..weeks {
-    year = replay(seed, game.drafts)
-    reply = Reply { counsel: :bill, manner: :flattery }
-    game.send_to_press(year.next_issue(), Draft { writer: year.postbag[0], edits: all_cut, reply })
-  }
-
-  game
+fn after_ruinous_weeks(weeks: Int) -> BrowserTab {
+  open_game(game_of(List.filled(weeks, Turn { edits: all_cut }), fills_tray: false)).0
 }
 
 test "a paper that sells nothing has no copies to lose" {
-  before = open_saved(json.encode(ruinous_game(90, 11)))
-  expect before.texts(css(".circulation")) == ["0"]
-  after = open_saved(json.encode(ruinous_game(90, 12)))
-  expect after.texts(css(".circulation, .net dd")) == ["0", "+0"]
+  expect after_ruinous_weeks(11).texts(css(".circulation")) == ["0"]
+  expect after_ruinous_weeks(12).texts(css(".circulation, .net dd")) == ["0", "+0"]
 }
 
 fn figures(tab: BrowserTab, selector: Str) -> List<Int> {
@@ -296,16 +284,9 @@ test "someone who gives up cancels, in the post and the scrapbook, but hasn't ac
 
 // The whole town acts on the first column, and then four writers are exposed.
 test "a sackful of cancellations is opened a few at first, and then all of it" {
-  var game = Game()
-  for week in 1..=5 {
-    year = replay(game.seed, game.drafts)
-    edits = if week == 1 { all_cut } else { Edits {} }
-    reply = Reply { counsel: :bill, manner: :flattery }
-    draft = Draft { writer: year.postbag[0], edits, reply, fills_tray: true }
-    game.send_to_press(year.next_issue(), draft)
-  }
-
-  (tab, column) = (open_saved(json.encode(game)), replay(game.seed, game.drafts).columns[4])
+  (tab, year) =
+    open_game(game_of([Turn { edits: all_cut }] + List.filled(4, Turn { edits: Edits {} })))
+  column = year.columns[4]
   gone = leavers(column, :gave_up).map(house => column.town[house].name())
   expect gone.size > 6 and tab.texts(css(".cancellation h3")) == gone[..5]
   tab.click("Open {gone.size - 5} more letters")

@@ -1,6 +1,7 @@
 import test_tabs { css, open_tab }
 import ../rules/details { Edits }
-import ./playing { open_after, pencil, print }
+import ./playing { pencil, print }
+import ./saves { open_after }
 
 with test_tabs
 

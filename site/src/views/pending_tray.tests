@@ -1,17 +1,13 @@
-import json
 import test_tabs { BrowserTab, css, open_tab, role }
-import ../rules/advice { Manner, Reply }
-import ../rules/column { Draft }
 import ../rules/details { Edits }
-import ../rules/game { Game }
 import ../rules/samples { all_cut }
 import ../rules/saved_years { a_year_away, four_weeks_away }
-import ../rules/year { replay }
 import ./playing {
   advise, after_a_month_away, after_the_lodger, aim_at_miss_quill, aim_at_miss_thring,
-  begin_new_year, begun, bill, cake, first_letter, job, marked, open_after, open_saved, pencil,
-  print, seaside, tea, tray_shown,
+  begin_new_year, begun, bill, cake, first_letter, job, marked, pencil, print, seaside, tea,
+  tray_shown,
 }
+import ./saves { Turn, game_of, open_after, open_game, open_saved }
 
 with test_tabs
 
@@ -152,19 +148,14 @@ test "later in the year, the tray gives each person's present trouble, which was
   })
 }
 
-// The whole town is given bad advice, week after week, until over thirty are waiting.
+// The whole town is given bad advice two weeks running, which leaves over thirty waiting.
 fn with_a_full_tray() -> BrowserTab {
-  var game = Game()
-  for manner in Manner.all {
-    year = replay(game.seed, game.drafts)
-    if year.pending().size > 30 { break }
-    reply = Reply { counsel: :cake, manner }
-    draft = Draft { writer: year.postbag[0], edits: all_cut, reply, fills_tray: true }
-    game.send_to_press(year.next_issue(), draft)
-  }
-
-  game.turn_to(none)
-  open_saved(json.encode(game))
+  (tab, _) = open_game(game_of([
+    Turn { edits: all_cut, counsel: :cake, manner: :tea },
+    Turn { edits: all_cut, counsel: :cake, manner: :flattery },
+  ]))
+  tab.click("Next")
+  tab
 }
 
 test "a tray of thirty comes after the letter on a phone, and takes less than a screen" {

@@ -1,11 +1,8 @@
 // How the page tests play. A move of one click is a plain `tab.click`, and each longer one is a
 // function here.
-import json
 import test_tabs { BrowserTab, css, open_tab }
 import ../rules/advice { Counsel, Manner }
 import ../rules/details { Edits }
-import ../rules/game { Game }
-import ../rules/year { Issue, Year, replay }
 
 // The counsels and the manners. They're written out, so that a slip in the game's own words shows.
 pub const bill = "Present them with a bill."
@@ -22,21 +19,6 @@ pub const vicar = "If they ask why, send for the vicar."
 pub const last_word = "A last word of your own"
 pub const first_letter = css(".waiting:first-of-type button")
 pub const last_letter = css(".waiting:last-of-type button")
-
-// Opens the page in a browser that holds this save.
-pub fn open_saved(save: [u8]) -> BrowserTab {
-  tab = open_tab("/")
-  tab.store(:local, "aunt-prudence", save.utf8_lossy())
-  tab.reload()
-  tab
-}
-
-// Opens the post on a morning when Cyril has written this many columns, and gives the year so far.
-pub fn open_after(weeks: Int) -> (BrowserTab, Year) {
-  var game = Game(seed: 7)
-  _ = game.take_holiday(Issue { seed: 7, week: 1 }, weeks + 1)
-  (open_saved(json.encode(game)), replay(game.seed, game.drafts))
-}
 
 // Makes these blurs and cuts on the letter on the desk, and leaves its other details as they are.
 pub fn pencil(tab: BrowserTab, edits: Edits) {
@@ -101,6 +83,11 @@ pub const no_work: List<Text> = ["Keep Keep Keep Keep Keep", ""]
 // The writers whose letters the postbag shows as begun.
 pub fn begun(tab: BrowserTab) -> List<Text> { tab.texts(css(".waiting:has(.begun) strong")) }
 
+// Each row of the tray, as its name, its reason and the columns left.
+pub fn tray_shown(tab: BrowserTab) -> List<Text> {
+  tab.texts(css("#tray td b, #tray td:nth-child(3)")).chunks(3).map(row => row.join(", "))
+}
+
 // Week 2 of the first town, with Miss Thring and Miss Quill passed over.
 pub fn after_the_lodger() -> BrowserTab {
   tab = open_tab("/")
@@ -138,9 +125,4 @@ pub fn after_exposing_miss_inchbald() -> BrowserTab {
   print(tab, manner: tea)
   tab.click("Print it anyway")
   tab
-}
-
-// Each row of the tray, as its name, its reason and the columns left.
-pub fn tray_shown(tab: BrowserTab) -> List<Text> {
-  tab.texts(css("#tray td b, #tray td:nth-child(3)")).chunks(3).map(row => row.join(", "))
 }

@@ -1,9 +1,10 @@
 import test_tabs { BrowserTab, css, open_tab }
 import ../rules/samples { all_cut }
 import ./playing {
-  advise, begin_new_year, begun, bill, flattery, last_word, no_work, open_saved, pencil, print,
-  take_holiday, work_shown,
+  advise, begin_new_year, begun, bill, flattery, last_word, no_work, pencil, print, take_holiday,
+  work_shown,
 }
+import ./saves { open_saved, save_key }
 
 with test_tabs
 
@@ -51,7 +52,7 @@ test "each letter keeps its own work when it's put back, and through a reload" {
 // In this town, the first writer writes again in week 2 if every detail of her letter is cut.
 const writes_again = `{"seed":12}`
 
-fn save_in(tab: BrowserTab) -> Text { tab.stored(:local, "aunt-prudence") else panic("no save") }
+fn save_in(tab: BrowserTab) -> Text { tab.stored(:local, save_key) else panic("no save") }
 
 // Does one kind of work on the letter on the desk, and gives what should then show.
 fn do_work(tab: BrowserTab, kind: Int, writer: Str) -> List<Text> {
@@ -157,7 +158,7 @@ test "work in a tab that has fallen behind doesn't land on another letter, or in
   (behind, ahead) = (open_saved(writes_again), open_tab("/", browser: "other"))
   writers = behind.texts(css(".waiting strong"))
   behind.click("Answer {writers[0]}")
-  ahead.store(:local, "aunt-prudence", save_in(behind))
+  ahead.store(:local, save_key, save_in(behind))
   if is_next_week {
     pencil(ahead, all_cut)
     print(ahead)
@@ -168,7 +169,7 @@ test "work in a tab that has fallen behind doesn't land on another letter, or in
     ahead.click("Answer {writers[1]}")
   }
 
-  behind.store(:local, "aunt-prudence", save_in(ahead), is_heard: false)
+  behind.store(:local, save_key, save_in(ahead), is_heard: false)
   _ = do_work(behind, kind, writers[0])
   expect work_shown(open_tab("/")) == no_work
 }

@@ -4,6 +4,7 @@ import ../rules/samples { all_cut }
 import ./playing {
   advise, after_the_lodger, begin_new_year, bill, last_letter, pencil, print, take_holiday,
 }
+import ./saves { save_key }
 
 with test_tabs
 
@@ -55,18 +56,18 @@ test "a yes never undoes what another tab did while the question was open" {
   tab = open_tab("/")
   yes = bring_up(tab, each(Question.all))
   play(open_tab("/"), each(Move.all))
-  save = tab.stored(:local, "aunt-prudence")
+  save = tab.stored(:local, save_key)
   tab.click(yes)
-  expect tab.stored(:local, "aunt-prudence") == save
+  expect tab.stored(:local, save_key) == save
 }
 
 test "a yes still counts when another tab has only looked" {
   tab = open_tab("/")
   yes = bring_up(tab, each(Question.all))
   open_tab("/").click("Scrapbook")
-  save = tab.stored(:local, "aunt-prudence")
+  save = tab.stored(:local, save_key)
   tab.click(yes)
-  expect tab.stored(:local, "aunt-prudence") != save
+  expect tab.stored(:local, save_key) != save
 }
 
 // A toast is drawn inside an open dialog, and is no part of its question.

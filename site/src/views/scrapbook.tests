@@ -9,9 +9,10 @@ import ../words/about
 import ../words/letter { letter_from }
 import ../words/phrases { mentions_any_fact }
 import ./playing {
-  after_a_month_away, aim_at_miss_thring, begin_new_year, bill, cake, open_after, open_saved,
-  pencil, print, take_holiday, tea,
+  after_a_month_away, aim_at_miss_thring, begin_new_year, bill, cake, pencil, print, take_holiday,
+  tea,
 }
+import ./saves { open_after, open_saved }
 
 with test_tabs
 

@@ -1,6 +1,7 @@
 import test_tabs { css, open_tab }
 import ../rules/year { Year }
-import ./playing { open_after, take_holiday }
+import ./playing { take_holiday }
+import ./saves { open_after }
 
 with test_tabs
 

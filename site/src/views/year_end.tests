@@ -1,37 +1,18 @@
-import json
 import test_tabs { BrowserTab, css, open_tab }
-import ../rules/advice { Reply }
-import ../rules/column { Column, Draft }
 import ../rules/details { Edits }
-import ../rules/game { Game }
 import ../rules/saved_years { a_year_away }
 import ../rules/town { houses }
-import ../rules/year { Issue, Year, replay }
-import ./playing { begin_new_year, open_after, open_saved, take_holiday }
+import ./playing { begin_new_year, take_holiday }
+import ./saves { Turn, game_of, open_after, open_game, open_saved }
 
 with test_tabs
 
 // In the first week, the cat owners of Church Walk act and sales rise by 8. In every later week,
 // the writer is exposed.
 fn a_year_of_betrayal() -> BrowserTab {
-  var played = Year(90)
-  reply = Reply { counsel: :bill, manner: :flattery }
-  _ = played.print(Draft {
-    writer: 0,
-    edits: Edits { trade: :cut, trouble: :cut, temper: :cut },
-    reply,
-  })
-
-  while not played.is_over() {
-    _ = played.print(Draft { writer: played.postbag[0], edits: Edits {}, reply })
-  }
-
-  var game = Game()
-  for column in played.columns {
-    game.send_to_press(Issue { seed: 90, week: column.week }, column.draft)
-  }
-
-  tab = open_saved(json.encode(game))
+  first = Turn { letter: 1, edits: Edits { trade: :cut, trouble: :cut, temper: :cut } }
+  turns = [first] + List.filled(51, Turn { edits: Edits {} })
+  (tab, _) = open_game(game_of(turns, fills_tray: false))
   tab.click("On to the year’s reckoning")
   tab
 }
@@ -148,14 +129,12 @@ fn scores_for(title: Str, columns: [Column]) -> List<(Text, Int)> {
 
 test "each prize goes to someone of whom its title is true" {
   set_time_limit(2m)
-  var game = Game(seed: each(1..=6))
-  expect game.take_holiday(Issue { seed: game.seed, week: 1 }, 53)
-  (tab, columns) = (open_saved(json.encode(game)), replay(game.seed, game.drafts).columns)
+  (tab, year) = open_after(52, seed: each(1..=6))
   tab.click("Next")
   prizes = tab.texts(css(".reckoning li :is(h3, b)"))
   expect prizes.size == 6
   for prize in prizes.chunks(2) {
-    scores = scores_for(prize[0], columns)
+    scores = scores_for(prize[0], year.columns)
     best = scores.map(score => score.1).max()
     expect scores.filter(score => score.1 == best).map(score => score.0).has(prize[1])
   }
