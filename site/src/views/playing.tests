@@ -126,3 +126,10 @@ pub fn after_exposing_miss_inchbald() -> BrowserTab {
   tab.click("Print it anyway")
   tab
 }
+
+// The last morning's post, once Cyril has written the whole of the first town's year.
+pub fn after_cyrils_year() -> BrowserTab {
+  tab = open_tab("/")
+  take_holiday(tab, "For the rest of the year")
+  tab
+}

@@ -8,10 +8,7 @@ import ../rules/tray { leavers }
 import ../words/about
 import ../words/letter { letter_from }
 import ../words/phrases { mentions_any_fact }
-import ./playing {
-  after_a_month_away, aim_at_miss_thring, begin_new_year, bill, cake, pencil, print, take_holiday,
-  tea,
-}
+import ./playing { after_a_month_away, aim_at_miss_thring, begin_new_year, bill, cake, pencil, print, take_holiday, tea }
 import ./saves { open_after, open_saved }
 
 with test_tabs

@@ -2,7 +2,7 @@ import test_tabs { BrowserTab, css, open_tab }
 import ../rules/details { Edits }
 import ../rules/saved_years { a_year_away }
 import ../rules/town { houses }
-import ./playing { begin_new_year, take_holiday }
+import ./playing { after_cyrils_year, begin_new_year, take_holiday }
 import ./saves { Turn, game_of, open_after, open_game, open_saved }
 
 with test_tabs
@@ -37,8 +37,7 @@ test "the reckoning gives the year's figures and prizes" {
 }
 
 test "a new year clears the scrapbook only once that's confirmed, and brings new people" {
-  tab = open_tab("/")
-  take_holiday(tab, "For the rest of the year")
+  tab = after_cyrils_year()
   tab.click("Next")
   tab.click("Begin a new year")
   tab.click("Keep it")
@@ -75,8 +74,7 @@ test "the Editor's opinion rises with the circulation" {
 }
 
 test "the reckoning counts the settled and those who gave up" {
-  tab = open_tab("/")
-  take_holiday(tab, "For the rest of the year")
+  tab = after_cyrils_year()
   tab.click("Next")
   expect tab.texts(css(".circulation, .tray-count")) == [
     "9",
@@ -85,8 +83,7 @@ test "the reckoning counts the settled and those who gave up" {
 }
 
 test "the third prize is for a column that was followed, whatever its readers' troubles were" {
-  tab = open_tab("/")
-  take_holiday(tab, "For the rest of the year")
+  tab = after_cyrils_year()
   tab.click("Next")
   expect tab.texts(css(".reckoning li:nth-child(3) :is(h3, p)")) == [
     "Most widely followed column",
