@@ -2,7 +2,9 @@ import test_tabs { css, open_tab, role }
 import ./rules/details { Edits }
 import ./rules/samples { all_cut }
 import ./rules/saved_years { one_exposure }
-import ./views/playing { advise, begin_new_year, bill, first_letter, flattery, last_word, pencil, print, take_holiday }
+import ./views/playing {
+  advise, begin_new_year, bill, first_letter, flattery, last_word, pencil, print, take_holiday,
+}
 import ./views/saves { open_after, open_saved }
 
 with test_tabs

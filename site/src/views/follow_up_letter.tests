@@ -8,8 +8,8 @@ import ../words/letter { letter_from }
 import ../words/remarks { takes_it_for_an_answer }
 import ./playing {
   after_a_month_away, after_cyrils_year, after_exposing_miss_inchbald, after_the_lodger,
-  aim_at_miss_quill, aim_at_miss_thring, cake, first_letter, flattery, job, last_word, marked,
-  mimicry, pencil, print, read_replies, seaside, take_holiday, tea,
+  aim_at_miss_quill, aim_at_miss_thring, cake, first_letter, flattery, job, kinds_shown, last_word,
+  marked, mimicry, pencil, print, read_replies, seaside, take_holiday, tea,
 }
 import ./saves { open_after }
 
@@ -77,6 +77,25 @@ test "letters read the same in the post and the scrapbook, through a reload and 
   tab.reload()
   read_replies(tab, 15)
   expect tab.texts(every_letter) == posted
+}
+
+test "the scrapbook has a week's follow-ups, then its complaints, and then its cancellations" {
+  tab = after_a_month_away()
+  tab.click("Answer Miss Lovibond")
+  pencil(tab, Edits { ..all_cut, pet: :blurred })
+  print(tab, counsel: cake)
+  expect tab.texts(css(".circulation")) == ["470"]
+  read_replies(tab, 5)
+  expect kinds_shown(tab)
+    == List<Text>.filled(20, "follow-up") + List<Text>.filled(5, "complaint") + ["cancellation"]
+  expect openings(tab, "follow-up")["Mrs Pargeter"].starts_with(
+    "They told me that you would never answer my letter of 1 January, and at last I can look them in the eye."
+  )
+  expect tab.texts(css(".cancellation :is(h3, small, .stamp)"))
+    == ["Mrs Pargeter", "Gave up waiting", "cancelled"]
+  expect openings(tab, "cancellation")["Mrs Pargeter"].starts_with(
+    "Your answer to my letter of 1 January did no good, though it is now propping up a table."
+  )
 }
 
 // Follow-ups
@@ -218,6 +237,13 @@ test "someone who has just asked for advice doesn't complain that she never aske
   opened = openings(tab, "complaint")["Miss Thring"]
   expect opened.contains("Mrs Blenkin") and not opened.contains("never asked")
   expect tab.has_text(css(".complaint", showing: "Miss Thring"), "{seaside} {tea}")
+
+  expect tab.texts(css(".complaint h3")) == ["Miss Gosling", "Dr Tuppen", "Miss Thring"]
+  expect tab.texts(css(".complaint .stamp")) == List.filled(3, "complaint")
+  expect opened
+    == "This is not what I hoped for when I last wrote to you. I gather that Mrs Blenkin read this:"
+  expect tab.texts(css(".complaint .closing"))[2]
+    == "Yours, through no fault of my own, Miss Thring"
 }
 
 test "people remember being in print, and being made worse, months later" {

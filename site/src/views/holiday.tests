@@ -1,5 +1,5 @@
 import test_tabs { css, open_tab }
-import ./playing { begin_new_year, take_holiday }
+import ./playing { after_months_away, begin_new_year, take_holiday }
 
 with test_tabs
 
@@ -29,4 +29,18 @@ test "a holiday that was asked for in one year isn't taken out of the next" {
   tab.click("Go on holiday")
   expect tab.texts(css(".week")) == ["Week 1 of 52"]
   expect tab.is_visible("The game has moved on in another tab, so nothing was done.")
+}
+
+test "the short holiday is offered only while more than four weeks are left" {
+  set_time_limit(2m)
+  tab = after_months_away(11)
+  expect tab.texts(css(".week, .holiday button"))
+    == ["Week 45 of 52", "For 4 weeks", "For the rest of the year"]
+  take_holiday(tab, "For 4 weeks")
+  tab.click("Next")
+  expect tab.texts(css(".week, .holiday button")) == ["Week 49 of 52", "For the rest of the year"]
+  tab.click("For the rest of the year")
+  expect tab.is_visible(
+    "The office boy will write 4 columns in your name. He is fourteen. 11 people are waiting in the tray."
+  )
 }

@@ -3,8 +3,9 @@ import ../rules/details { Edits }
 import ../rules/samples { all_cut }
 import ../rules/town { House }
 import ./playing {
-  after_a_month_away, after_the_lodger, aim_at_miss_quill, aim_at_miss_thring, bill, first_letter,
-  flattery, job, last_word, marked, pencil, print, tea, vicar,
+  after_a_month_away, after_months_away, after_the_lodger, aim_at_miss_quill, aim_at_miss_thring,
+  bill, cake, first_letter, flattery, job, kinds_shown, last_word, marked, pencil, print,
+  take_holiday, tea, vicar,
 }
 import ./scenery { doorstep }
 import ./saves { Turn, game_of, open_game }
@@ -175,4 +176,31 @@ test "a sackful of cancellations is opened a few at first, and then all of it" {
   expect gone.size > 6 and tab.texts(css(".cancellation h3")) == gone[..5]
   tab.click("Open {gone.size - 5} more letters")
   expect tab.texts(css(".cancellation h3")) == gone
+}
+
+test "five letters of each kind are open at first, and one button opens the rest of them all" {
+  tab = after_a_month_away()
+  tab.click("Answer Miss Lovibond")
+  pencil(tab, Edits { ..all_cut, street: :blurred })
+  print(tab, counsel: cake)
+  expect tab.texts(css(".circulation")) == ["466"]
+  expect kinds_shown(tab) == List<Text>.filled(5, "follow-up") + List<Text>.filled(5, "complaint")
+  tab.click("Open 16 more letters")
+  expect kinds_shown(tab) == List<Text>.filled(20, "follow-up") + List<Text>.filled(6, "complaint")
+  expect not tab.has_text(css("main"), "more letter")
+}
+
+test "the sales name those who gave up, and give back what there were no readers left to lose" {
+  set_time_limit(2m)
+  tab = after_months_away(6)
+  take_holiday(tab, "For 4 weeks")
+  expect tab.texts(css(".sales div > *")).chunks(2).map(line => line.join(" ")) == [
+    "Details kept +4",
+    "Details blurred × 2 +4",
+    "People left worse off −5",
+    "Gave up waiting × 2 (Mrs Dimmock and Mr Catchpole) −16",
+    "No readers left to lose +13",
+    "Change in circulation +0",
+  ]
+  expect tab.texts(css(".circulation")) == ["0"]
 }

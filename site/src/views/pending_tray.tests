@@ -2,7 +2,11 @@ import test_tabs { BrowserTab, css, open_tab, role }
 import ../rules/details { Edits }
 import ../rules/samples { all_cut }
 import ../rules/saved_years { a_year_away, four_weeks_away }
-import ./playing { advise, after_a_month_away, after_the_lodger, aim_at_miss_quill, aim_at_miss_thring, begin_new_year, begun, bill, cake, first_letter, job, marked, pencil, print, seaside, tea, tray_shown }
+import ./playing {
+  advise, after_a_month_away, after_the_lodger, aim_at_miss_quill, aim_at_miss_thring,
+  begin_new_year, begun, bill, cake, first_letter, job, marked, pencil, print, seaside, tea,
+  tray_shown,
+}
 import ./saves { Turn, game_of, open_after, open_game, open_saved }
 
 with test_tabs

@@ -83,6 +83,16 @@ pub const no_work: List<Text> = ["Keep Keep Keep Keep Keep", ""]
 // The writers whose letters the postbag shows as begun.
 pub fn begun(tab: BrowserTab) -> List<Text> { tab.texts(css(".waiting:has(.begun) strong")) }
 
+// The kind of each letter that's open, in order.
+pub fn kinds_shown(tab: BrowserTab) -> List<Text> {
+  List.filled_by(tab.count(css(".stamp")), i => {
+    letter = "article:nth-of-type({i + 1}):has(.stamp)"
+    ["follow-up", "complaint", "cancellation"]
+      .filter(kind => tab.count(css("{letter}.{kind}")) == 1)
+      .join(" ")
+  })
+}
+
 // Each row of the tray, as its name, its reason and the columns left.
 pub fn tray_shown(tab: BrowserTab) -> List<Text> {
   tab.texts(css("#tray td b, #tray td:nth-child(3)")).chunks(3).map(row => row.join(", "))
@@ -104,13 +114,19 @@ pub fn aim_at_miss_quill(tab: BrowserTab) {
   pencil(tab, Edits { street: :cut, pet: :cut, temper: :cut })
 }
 
-// Week 5 of the first town, which is the last chance for Mrs Pargeter and Miss Thring.
-pub fn after_a_month_away() -> BrowserTab {
+// The first town's postbag, after this many holidays of four weeks.
+pub fn after_months_away(months: Int) -> BrowserTab {
   tab = open_tab("/")
-  take_holiday(tab, "For 4 weeks")
-  tab.click("Next")
+  for _ in 0..months {
+    take_holiday(tab, "For 4 weeks")
+    tab.click("Next")
+  }
+
   tab
 }
+
+// Week 5 of the first town, which is the last chance for Mrs Pargeter and Miss Thring.
+pub fn after_a_month_away() -> BrowserTab { after_months_away(1) }
 
 // In that week, this letter reaches Miss Thring.
 pub fn aim_at_miss_thring(tab: BrowserTab) {

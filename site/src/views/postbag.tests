@@ -1,6 +1,9 @@
 import test_tabs { BrowserTab, css, open_tab }
 import ../rules/samples { all_cut }
-import ./playing { advise, begin_new_year, begun, bill, flattery, last_word, no_work, pencil, print, take_holiday, work_shown }
+import ./playing {
+  advise, begin_new_year, begun, bill, flattery, last_word, no_work, pencil, print, take_holiday,
+  work_shown,
+}
 import ./saves { open_saved, save_key }
 
 with test_tabs

@@ -1,7 +1,9 @@
 import test_tabs { BrowserTab, css, open_tab }
 import ../rules/details { Edits }
 import ../rules/samples { all_cut }
-import ./playing { advise, after_the_lodger, begin_new_year, bill, last_letter, pencil, print, take_holiday }
+import ./playing {
+  advise, after_the_lodger, begin_new_year, bill, last_letter, pencil, print, take_holiday,
+}
 import ./saves { save_key }
 
 with test_tabs

@@ -8,7 +8,10 @@ import ../rules/tray { leavers }
 import ../words/about
 import ../words/letter { letter_from }
 import ../words/phrases { mentions_any_fact }
-import ./playing { after_a_month_away, aim_at_miss_thring, begin_new_year, bill, cake, pencil, print, take_holiday, tea }
+import ./playing {
+  after_a_month_away, after_cyrils_year, aim_at_miss_thring, begin_new_year, bill, cake, pencil,
+  print, take_holiday, tea,
+}
 import ./saves { open_after, open_saved }
 
 with test_tabs
@@ -56,6 +59,18 @@ test "following one person leaves just the columns that touched them" {
   expect tab.count(css(".scrap")) == 0 and tab.is_visible("No column has touched them yet.")
   tab.type("Follow", "the whole town")
   expect tab.count(css(".scrap")) == 2
+}
+
+test "the figures stay the whole town's while one person is followed" {
+  set_time_limit(2m)
+  tab = after_cyrils_year()
+  tab.click("Scrapbook")
+  tab.type("Follow", "Mrs Eames")
+  expect tab.texts(css(".clipping small")) == [
+    "15 January", "12 February", "19 March", "16 April", "21 May", "18 June", "20 August",
+    "15 October", "12 November",
+  ]
+  expect tab.texts(css(".figures dd")) == ["52", "101", "19", "87", "1"]
 }
 
 test "an old column's replies still quote that column" {

@@ -2,7 +2,7 @@ import test_tabs { BrowserTab, css, open_tab }
 import ../rules/details { Edits }
 import ../rules/saved_years { a_year_away }
 import ../rules/town { houses }
-import ./playing { after_cyrils_year, begin_new_year, take_holiday }
+import ./playing { after_cyrils_year, begin_new_year, marked, take_holiday }
 import ./saves { Turn, game_of, open_after, open_game, open_saved }
 
 with test_tabs
@@ -80,6 +80,17 @@ test "the reckoning counts the settled and those who gave up" {
     "9",
     "Of those in your tray, 6 were settled and 135 gave up. I am overlooking the 14 still waiting.",
   ]
+}
+
+test "the first two prizes count times, and the map beside them shows spirits but marks nobody" {
+  tab = after_cyrils_year()
+  tab.click("Next")
+  expect tab.texts(css(".reckoning li p"))[..2] == [
+    "Mr Mossop took someone else’s advice 6 times.",
+    "Miss Lovibond was left worse off 5 times.",
+  ]
+  expect marked(tab, "unmarked").size == 40 and tab.count(css(".plot .envelope")) == 0
+  expect (tab.count(css(".flowers")), tab.count(css(".rain-cloud"))) == (2, 35)
 }
 
 test "the third prize is for a column that was followed, whatever its readers' troubles were" {
