@@ -4,7 +4,7 @@ import random { Rng }
 import ./advice { Outcome }
 import ./column { Column, Role }
 import ./facts { Situation, Temper, Trouble }
-import ./past { past_after }
+import ./past { past_after_column }
 import ./town { House, Person, Town, houses, pick, town_size }
 
 pub fn town_after(column: Column, edit rng: Rng) -> Town {
@@ -16,12 +16,12 @@ pub fn town_after(column: Column, edit rng: Rng) -> Town {
     result[house].is_trouble_known == is_told(column.roles[house], column.town[house])
   }
 
-  claim every house: House { result[house].past == past_after(column, house) }
+  claim every house: House { result[house].past == past_after_column(column, house) }
 
   var people = List<Person>()
   for house in 0..town_size {
     person = person_after(column.town[house], column.roles[house], column.town, edit rng)
-    people.push(Person { ..person, past: past_after(column, House(house)) })
+    people.push(Person { ..person, past: past_after_column(column, House(house)) })
   }
 
   people

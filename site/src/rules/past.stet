@@ -1,5 +1,13 @@
 // What each person has had to do with the column this year, which their letters mustn't deny. It's
 // worked out from the columns' roles, and has no say in them.
+//
+// A letter goes by its sender's past at the moment of writing it. A week has three such moments:
+//
+// 1. A letter for the postbag comes first, and goes by `Person.past`, which has the earlier weeks.
+// 2. A follow-up or a complaint goes by `past_before_column`. Its sender may have had a letter in
+//    that week's postbag, but what the column did to them is its news, and not yet their past.
+// 3. A cancellation comes last, and goes by `past_after_column`. Its sender may have acted on that
+//    very column, and sent a follow-up to say so.
 import ./column { Column }
 import ./town { House }
 import ./tray { Wait }
@@ -14,11 +22,18 @@ pub data Past {
   last_acted: Int? = none,
 }
 
-// A column's town has each person's past as it was that morning. This adds the column itself.
-pub fn past_after(column: Column, house: House) -> Past {
-  (before, role) = (column.town[house].past, column.roles[house])
+// The earlier weeks, and the postbag that this column was chosen from.
+pub fn past_before_column(column: Column, house: House) -> Past {
+  earlier = column.town[house].past
+  is_in_postbag = house == column.draft.writer or column.passed_over.has(house)
+  Past { ..earlier, has_written: earlier.has_written or is_in_postbag }
+}
+
+// That, and the column itself. This is the next week's `Person.past`.
+pub fn past_after_column(column: Column, house: House) -> Past {
+  (before, role) = (past_before_column(column, house), column.roles[house])
   Past {
-    has_written: before.has_written or role != :bystander or column.passed_over.has(house),
+    has_written: before.has_written or role != :bystander,
     has_suffered: before.has_suffered or role.is_harmed() or role == :took_personally(:exposed),
     last_acted: if role is :took_personally(_) { some(column.week) } else { before.last_acted },
   }

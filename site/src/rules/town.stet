@@ -29,6 +29,7 @@ pub data Person {
   spirits: Int = 0,
   // Whether Aunt Prudence has been told of the present trouble.
   is_trouble_known: Bool = false,
+  // This stops at the end of last week. past.stet has the later moments of this one.
   past: Past = Past {},
 }
 

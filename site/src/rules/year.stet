@@ -4,7 +4,7 @@ import ./aftermath { is_consequence, is_told, town_after }
 import ./column { Column, Draft, publish }
 import ./details { Detail, all_fit }
 import ./forecast { forecast }
-import ./past { Past, past_after }
+import ./past { Past, past_after_column }
 import ./town { House, Person, Town, generate, houses, town_size }
 import ./tray { Tray, Wait, empty_tray, is_tray_after, leaving, tray_after }
 
@@ -48,7 +48,7 @@ pub type Year {
 spec fn is_town_after(column: Column, town: Town) -> Bool {
   every house in 0..town_size {
     is_consequence(column.roles[house], column.town, column.town[house], town[house])
-      and town[house].past == past_after(column, House(house))
+      and town[house].past == past_after_column(column, House(house))
   }
 }
 

@@ -1,6 +1,6 @@
 // The letter from someone who has given up waiting.
 import ../rules/column { Column }
-import ../rules/past { past_after }
+import ../rules/past { past_after_column }
 import ../rules/town { House }
 import ../rules/tray { Wait, leavers }
 import ./calendar { date_of }
@@ -11,7 +11,7 @@ pub data Cancellation { notice: Text, reason: Text, closing: Text }
 pub fn cancellation(column: Column, house: House) -> Cancellation {
   wait = column.tray[house] else panic("only someone in the tray can give up")
   turn = column.week + leavers(column, :gave_up).count(other => other < house)
-  reasons = if past_after(column, house).has_had_advice(wait) {
+  reasons = if past_after_column(column, house).has_had_advice(wait) {
     disappointments(column, house, wait)
   } else {
     neglects(column, house, wait)

@@ -1,6 +1,7 @@
 // The letter from someone who took no notice of a column, and was landed with a trouble by it.
 import ../rules/column { Column, Heir }
 import ../rules/facts { Trouble }
+import ../rules/past { Past, past_before_column }
 import ./follow_up { in_turn }
 
 pub data Complaint { opening: Text, quotation: Text, report: Text, closing: Text }
@@ -10,28 +11,25 @@ pub fn complaint(column: Column, heir: Heir) -> Complaint {
 
   giver = column.town[heir.from]
   turn = column.week + column.heirs().count(other => other.house < heir.house)
-
-  // Their past stops short of this week, when they may have had a letter in the postbag.
-  past = column.town[heir.house].past
-  has_written = past.has_written or column.passed_over.has(heir.house)
+  past = past_before_column(column, heir.house)
   Complaint {
-    opening: in_turn(openings(giver.name(), has_written, past.has_suffered), turn),
+    opening: in_turn(openings(giver.name(), past), turn),
     quotation: column.draft.reply.text(),
     report: in_turn(arrivals(giver.situation.trouble, giver.name()), turn),
     closing: in_turn(closings, turn),
   }
 }
 
-fn openings(giver: Str, has_written: Bool, has_suffered: Bool) -> List<Text> {
+fn openings(giver: Str, past: Past) -> List<Text> {
   [
     "I did not take your advice. {giver} did, and has shown me the cutting:",
     "I wish to complain. I was minding my own business when you told {giver}:",
-    if has_suffered {
+    if past.has_suffered {
       "I had thought that your column had done its worst by me, until {giver} acted on these words:"
     } else {
       "I had always thought your column harmless, until {giver} acted on these words:"
     },
-    if has_written {
+    if past.has_written {
       "This is not what I hoped for when I last wrote to you. I gather that {giver} read this:"
     } else {
       "I never asked for your opinion, and yet I am paying for it. I gather that {giver} read this:"

@@ -3,6 +3,7 @@ import ../rules/advice { Manner }
 import ../rules/column { Column, Response }
 import ../rules/details { Detail, Edits }
 import ../rules/facts { Temper }
+import ../rules/past { past_before_column }
 import ../rules/town { House }
 import ../rules/tray { Wait }
 import ./calendar { date_of }
@@ -57,15 +58,12 @@ fn opening(column: Column, response: Response) -> Text {
 
 // How a mistaken reader accounts for being in the paper.
 fn recognition(column: Column, response: Response) -> Text {
+  past = past_before_column(column, response.house)
   has_just_written = column.passed_over.has(response.house)
   if wait_for_answer(column, response.house) is some(wait) {
     date = date_of(wait.since)
     thanks = in_turn(
-      if response.person.past.has_had_advice(wait) {
-        further_thanks(date)
-      } else {
-        belated_thanks(date)
-      },
+      if past.has_had_advice(wait) { further_thanks(date) } else { belated_thanks(date) },
       turn_among(column, response, other => wait_for_answer(column, other.house) is not none),
     )
     if has_just_written { "{thanks} {second_letter}" } else { thanks }
@@ -75,7 +73,7 @@ fn recognition(column: Column, response: Response) -> Text {
       turn_among(column, response, other => column.passed_over.has(other.house)),
     )
   } else {
-    in_turn(recognitions(response.person.past.has_written), turn_among(column, response, _ => true))
+    in_turn(recognitions(past.has_written), turn_among(column, response, _ => true))
   }
 }
 
