@@ -4,7 +4,7 @@ import ../rules/past { past_after_column }
 import ../rules/town { House }
 import ../rules/tray { Wait, leavers }
 import ./calendar { date_of }
-import ./follow_up { in_turn }
+import ./turns { in_turn }
 
 pub data Cancellation { notice: Text, reason: Text, closing: Text }
 

@@ -2,7 +2,7 @@
 import ../rules/column { Column, Heir }
 import ../rules/facts { Trouble }
 import ../rules/past { Past, past_before_column }
-import ./follow_up { in_turn }
+import ./turns { in_turn }
 
 pub data Complaint { opening: Text, quotation: Text, report: Text, closing: Text }
 

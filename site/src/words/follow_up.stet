@@ -13,6 +13,7 @@ import ./remarks {
   postscripts, receptions, recognitions, second_letter, stalemates, thanks_for_printing,
 }
 import ./stories { story }
+import ./turns { in_turn }
 
 pub data FollowUp { opening: Text, quotation: Text, report: Text, closing: Text, postscript: Text }
 
@@ -40,8 +41,6 @@ pub fn follow_up(column: Column, response: Response) -> FollowUp {
 fn turn_among(column: Column, response: Response, is_alike: fn(Response) -> Bool) -> Int {
   column.week + column.responses().count(other => other.house < response.house and is_alike(other))
 }
-
-pub fn in_turn(choices: List<Text>, turn: Int) -> Text { choices[turn % choices.size] }
 
 fn opening(column: Column, response: Response) -> Text {
   facts = in_a_list(column.details.map(clause))

@@ -126,6 +126,7 @@ table postscripts(trouble: Trouble) -> [Str; 5] {
   ]
 }
 
+// Each part is drawn by its place in its list, so the warning in turns.stet holds for these too.
 pub fn letter_from(writer: Person, week: Int) -> Letter {
   var rng = random.stream(writer.looks, week)
   Letter {

@@ -3,7 +3,7 @@ import ../rules/advice { Outcome }
 import ../rules/column { Column, Response }
 import ../rules/town { House, Person }
 import ../rules/tray { leavers }
-import ./follow_up { in_turn }
+import ./turns { in_turn }
 
 // A note is in pieces, so that the page can pick out its names and outcomes.
 pub type Piece = words(Text) | name(House) | verdict(Outcome)

@@ -1,4 +1,5 @@
-// The stock of things that people say in a follow-up letter.
+// The stock of things that people say in a follow-up letter. A remark's place in its list decides
+// who says it, so read turns.stet before changing one.
 import ../rules/advice { Manner, Outcome }
 import ../rules/facts { Pet, Temper, Trouble }
 
