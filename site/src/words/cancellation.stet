@@ -1,7 +1,7 @@
 // The letter from someone who has given up waiting.
 import ../rules/column { Column }
-import ../rules/past { past_after_column }
-import ../rules/town { House }
+import ../rules/past { Past, past_after_column }
+import ../rules/town { House, Town }
 import ../rules/tray { Wait, leavers }
 import ./calendar { date_of }
 import ./turns { in_turn }
@@ -11,64 +11,77 @@ pub data Cancellation { notice: Text, reason: Text, closing: Text }
 pub fn cancellation(column: Column, house: House) -> Cancellation {
   wait = column.tray[house] else panic("only someone in the tray can give up")
   turn = column.week + leavers(column, :gave_up).count(other => other < house)
-  reasons = if past_after_column(column, house).has_had_advice(wait) {
-    disappointments(column, house, wait)
-  } else {
-    neglects(column, house, wait)
-  }
-
+  past = past_after_column(column, house)
   Cancellation {
     notice: in_turn(notices, turn),
-    reason: in_turn(reasons, turn),
+    reason: in_turn(reasons(past, wait, column.town, house), turn),
     closing: in_turn(closings, turn),
   }
 }
 
-// These are for someone who has had nothing while they waited.
-fn neglects(column: Column, house: House, wait: Wait) -> List<Text> {
-  (date, trouble) = (date_of(wait.since), column.town[house].situation.trouble.label)
+// Someone who has had advice while they waited was no better for it, or they wouldn't be giving up.
+fn reasons(past: Past, wait: Wait, town: Town, house: House) -> List<Text> {
+  (date, has_had_advice) = (date_of(wait.since), past.has_had_advice(wait))
+  trouble = town[house].situation.trouble.label
   match wait.grievance {
     :passed_over => [
-      "My letter of {date} went unanswered, and I had used the good stamp.",
-      "My letter of {date} went unanswered, though you found room for everybody else’s.",
-      "My letter of {date} went unanswered. I hope that it is at least propping up a table.",
+      if has_had_advice {
+        "The answer to my letter of {date} did no good, and I had used the good stamp."
+      } else {
+        "My letter of {date} went unanswered, and I had used the good stamp."
+      },
+      if has_had_advice {
+        "I have tried your answer to my letter of {date}, and it did no good. I hope that everybody else’s was better."
+      } else {
+        "My letter of {date} went unanswered, though you found room for everybody else’s."
+      },
+      if has_had_advice {
+        "Your answer to my letter of {date} did no good, though it is now propping up a table."
+      } else {
+        "My letter of {date} went unanswered. I hope that it is at least propping up a table."
+      },
     ]
     :made_worse => [
-      "Your column of {date} made things worse with my {trouble}, and I have waited ever since for you to put it right.",
-      "Matters with my {trouble} have been worse since I took your advice of {date}, and you have left me to it.",
-      "I did as you said on {date}, my {trouble} has been worse ever since, and no remedy has followed.",
+      "Your column of {date} made things worse with my {trouble}"
+        + if has_had_advice {
+          ", and the advice that I have taken since did no good."
+        } else {
+          ", and I have waited ever since for you to put it right."
+        },
+      "Matters with my {trouble} have been worse since I took your advice of {date}"
+        + if has_had_advice {
+          ". Like a fool I took some more, and it did no good."
+        } else {
+          ", and you have left me to it."
+        },
+      "I did as you said on {date}, my {trouble} has been worse ever since"
+        + if has_had_advice {
+          ", and the remedy that followed did no good."
+        } else {
+          ", and no remedy has followed."
+        },
     ]
     :landed(from) => {
-      giver = column.town[from].name()
+      burden = "{town[from].name()}’s {trouble}"
       [
-        "Your column of {date} landed me with {giver}’s {trouble}, and I have waited ever since to be told what to do.",
-        "I was landed with {giver}’s {trouble} on {date}, and nobody has called to collect.",
-        "On {date} you landed me with {giver}’s {trouble}, and there you have left the matter.",
-      ]
-    }
-  }
-}
-
-// These are for someone who has acted on a column while they waited, and was no better for it.
-fn disappointments(column: Column, house: House, wait: Wait) -> List<Text> {
-  (date, trouble) = (date_of(wait.since), column.town[house].situation.trouble.label)
-  match wait.grievance {
-    :passed_over => [
-      "The answer to my letter of {date} did no good, and I had used the good stamp.",
-      "I have tried your answer to my letter of {date}, and it did no good. I hope that everybody else’s was better.",
-      "Your answer to my letter of {date} did no good, though it is now propping up a table.",
-    ]
-    :made_worse => [
-      "Your column of {date} made things worse with my {trouble}, and the advice that I have taken since did no good.",
-      "Matters with my {trouble} have been worse since I took your advice of {date}. Like a fool I took some more, and it did no good.",
-      "I did as you said on {date}, my {trouble} has been worse ever since, and the remedy that followed did no good.",
-    ]
-    :landed(from) => {
-      giver = column.town[from].name()
-      [
-        "Your column of {date} landed me with {giver}’s {trouble}, and the advice that you have given since did no good.",
-        "I was landed with {giver}’s {trouble} on {date}. I have since tried your advice, in case it was my turn, and it did no good.",
-        "On {date} you landed me with {giver}’s {trouble}, and the instructions that came later did no good.",
+        "Your column of {date} landed me with {burden}"
+          + if has_had_advice {
+            ", and the advice that you have given since did no good."
+          } else {
+            ", and I have waited ever since to be told what to do."
+          },
+        "I was landed with {burden} on {date}"
+          + if has_had_advice {
+            ". I have since tried your advice, in case it was my turn, and it did no good."
+          } else {
+            ", and nobody has called to collect."
+          },
+        "On {date} you landed me with {burden}"
+          + if has_had_advice {
+            ", and the instructions that came later did no good."
+          } else {
+            ", and there you have left the matter."
+          },
       ]
     }
   }

@@ -13,14 +13,14 @@ pub fn complaint(column: Column, heir: Heir) -> Complaint {
   turn = column.week + column.heirs().count(other => other.house < heir.house)
   past = past_before_column(column, heir.house)
   Complaint {
-    opening: in_turn(openings(giver.name(), past), turn),
+    opening: in_turn(openings(past, giver.name()), turn),
     quotation: column.draft.reply.text(),
     report: in_turn(arrivals(giver.situation.trouble, giver.name()), turn),
     closing: in_turn(closings, turn),
   }
 }
 
-fn openings(giver: Str, past: Past) -> List<Text> {
+fn openings(past: Past, giver: Str) -> List<Text> {
   [
     "I did not take your advice. {giver} did, and has shown me the cutting:",
     "I wish to complain. I was minding my own business when you told {giver}:",

@@ -6,11 +6,10 @@ import ../rules/facts { Temper }
 import ../rules/past { past_before_column }
 import ../rules/town { House }
 import ../rules/tray { Wait }
-import ./calendar { date_of }
 import ./phrases { in_a_list, leads, phrase }
 import ./remarks {
-  acknowledgements, belated_thanks, closings, culprit, departure, disgrace, further_thanks,
-  postscripts, receptions, recognitions, second_letter, stalemates, thanks_for_printing,
+  acknowledgements, belated_thanks, closings, culprit, departure, disgrace, postscripts, receptions,
+  recognitions, second_letter, stalemates, thanks_for_printing,
 }
 import ./stories { story }
 import ./turns { in_turn }
@@ -60,9 +59,8 @@ fn recognition(column: Column, response: Response) -> Text {
   past = past_before_column(column, response.house)
   has_just_written = column.passed_over.has(response.house)
   if wait_for_answer(column, response.house) is some(wait) {
-    date = date_of(wait.since)
     thanks = in_turn(
-      if past.has_had_advice(wait) { further_thanks(date) } else { belated_thanks(date) },
+      belated_thanks(past, wait),
       turn_among(column, response, other => wait_for_answer(column, other.house) is not none),
     )
     if has_just_written { "{thanks} {second_letter}" } else { thanks }
@@ -72,7 +70,7 @@ fn recognition(column: Column, response: Response) -> Text {
       turn_among(column, response, other => column.passed_over.has(other.house)),
     )
   } else {
-    in_turn(recognitions(past.has_written), turn_among(column, response, _ => true))
+    in_turn(recognitions(past), turn_among(column, response, _ => true))
   }
 }
 

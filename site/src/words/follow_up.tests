@@ -9,6 +9,7 @@ import ../rules/samples {
 import ../rules/saved_years { office_boy, one_exposure, reopened, two_troubles }
 import ../rules/town { generate }
 import ../rules/year { Year }
+import ./calendar { date_of }
 import ./phrases { is_true_of, mentions, troubles_in }
 import ./remarks {
   Reception, closing_cues, edited_cues, unedited_cues, manners_in, pet_cues, receptions_in,

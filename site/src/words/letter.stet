@@ -2,6 +2,7 @@
 import random
 import ../rules/details { Detail, Topic }
 import ../rules/facts { Trouble }
+import ../rules/past { Past }
 import ../rules/town { Person, pick }
 import ./phrases { leads, phrase }
 
@@ -16,18 +17,18 @@ pub data Letter {
 }
 
 // Someone who has written before doesn't deny it, but doesn't give it away in print either.
-fn openings(has_written: Bool) -> List<Text> {
+fn openings(past: Past) -> List<Text> {
   [
     "I am not one to complain.",
     "I have begun this letter four times.",
-    if has_written {
+    if past.has_written {
       "I take up my pen with a heavy heart."
     } else {
       "I never thought that I should write to a newspaper."
     },
     "I have nobody else to turn to.",
     "You will think me foolish.",
-    if has_written {
+    if past.has_written {
       "I have read your column for years, whatever people say."
     } else {
       "I have read your column for years, purely out of interest."
@@ -130,7 +131,7 @@ table postscripts(trouble: Trouble) -> [Str; 5] {
 pub fn letter_from(writer: Person, week: Int) -> Letter {
   var rng = random.stream(writer.looks, week)
   Letter {
-    opening: pick(edit rng, openings(writer.past.has_written)),
+    opening: pick(edit rng, openings(writer.past)),
     leads: Topic.all.map(topic => Text(pick(edit rng, leads(topic)))),
     question: pick(edit rng, questions),
     pen_name: pick(edit rng, pen_names),

@@ -38,9 +38,8 @@ test "the printed words around the details don't depend on the writer's situatio
 }
 
 test "the printed words around the details name no fact that a reader could go by" {
-  expect (openings(false) + openings(true) + questions + pen_names).filter(
-    words => mentions_any_fact(words)
-  ) == []
+  every_opening = openings(Past {}) + openings(Past { has_written: true })
+  expect (every_opening + questions + pen_names).filter(words => mentions_any_fact(words)) == []
   for topic in Topic.all { expect not leads(topic).any(lead => mentions_any_fact(lead)) }
   expect mentions_any_fact("Forgive the blots, which are my lodger’s.")
 }

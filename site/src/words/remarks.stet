@@ -2,35 +2,52 @@
 // who says it, so read turns.stet before changing one.
 import ../rules/advice { Manner, Outcome }
 import ../rules/facts { Pet, Temper, Trouble }
+import ../rules/past { Past }
+import ../rules/tray { Wait }
+import ./calendar { date_of }
 
-// Each remark that only a stranger could make has another in its place, for someone who has
-// written.
-pub table recognitions(has_written: Bool) -> List<Text> {
-  false => [
-    "I do not remember writing to you, but I knew myself at once.",
-    "Somebody has written to you on my behalf, and I can guess who.",
+// These are for a mistaken reader who has no letter waiting.
+pub fn recognitions(past: Past) -> List<Text> {
+  [
+    if past.has_written {
+      "You will know my handwriting by now, and I knew myself at once."
+    } else {
+      "I do not remember writing to you, but I knew myself at once."
+    },
+    if past.has_written {
+      "Somebody has been copying my style, and I can guess who."
+    } else {
+      "Somebody has written to you on my behalf, and I can guess who."
+    },
     "You changed the name, but you did not fool me.",
-    "I read your column and had to sit down. How did you know?",
-    "I had been meaning to write, and it seems that I did.",
+    if past.has_written {
+      "I read your column and had to sit down. There I was, to the life."
+    } else {
+      "I read your column and had to sit down. How did you know?"
+    },
+    if past.has_written {
+      "I had wondered whether to trouble you again, and you have saved me the stamp."
+    } else {
+      "I had been meaning to write, and it seems that I did."
+    },
     "It was tactful of you to pretend that the letter came from someone else.",
     "I dropped my toast when I saw my own life in the Gazette.",
-    "I must have written in my sleep.",
-    "I shall not ask who told you.",
+    if past.has_written {
+      "I see that you have kept me on file."
+    } else {
+      "I must have written in my sleep."
+    },
+    if past.has_written {
+      "Here I am again, and I shall not pretend to be surprised."
+    } else {
+      "I shall not ask who told you."
+    },
     "It is a strange thing to open the paper and meet oneself.",
-    "I had thought that nobody had noticed.",
-  ]
-  true  => [
-    "You will know my handwriting by now, and I knew myself at once.",
-    "Somebody has been copying my style, and I can guess who.",
-    "You changed the name, but you did not fool me.",
-    "I read your column and had to sit down. There I was, to the life.",
-    "I had wondered whether to trouble you again, and you have saved me the stamp.",
-    "It was tactful of you to pretend that the letter came from someone else.",
-    "I dropped my toast when I saw my own life in the Gazette.",
-    "I see that you have kept me on file.",
-    "Here I am again, and I shall not pretend to be surprised.",
-    "It is a strange thing to open the paper and meet oneself.",
-    "I might have known that you would be keeping an eye on me.",
+    if past.has_written {
+      "I might have known that you would be keeping an eye on me."
+    } else {
+      "I had thought that nobody had noticed."
+    },
   ]
 }
 
@@ -61,30 +78,49 @@ pub const acknowledgements: List<Text> = [
 ]
 
 // These are for a reader who is in the tray for being passed over. Eight can be there at once.
-pub fn belated_thanks(date: Str) -> List<Text> {
+pub fn belated_thanks(past: Past, wait: Wait) -> List<Text> {
+  (date, has_had_advice) = (date_of(wait.since), past.has_had_advice(wait))
   [
-    "So here at last is the answer to my letter of {date}.",
-    "I had quite given up my letter of {date} for lost, and at last you answer it.",
-    "Thank you for getting round at last to an answer to my letter of {date}.",
-    "I have run for the Gazette every Friday, and my letter of {date} has its answer at last.",
-    "I blame the post, and not you, that the answer to my letter of {date} has come at last and not at first.",
-    "They told me that you would never answer my letter of {date}, and at last I can look them in the eye.",
-    "You have evidently given my letter of {date} much thought, to answer it at last.",
-    "An answer to my letter of {date} at last, and I had only just stopped sulking.",
-  ]
-}
-
-// These take their place once that reader has had an answer.
-pub fn further_thanks(date: Str) -> List<Text> {
-  [
-    "So here is a further answer to my letter of {date}.",
-    "I had not expected to hear from you again, and now you send a further answer to my letter of {date}.",
-    "Thank you for going to the trouble of a further answer to my letter of {date}.",
-    "I see that my letter of {date} has been preying on your mind, for here is a further answer.",
-    "I take this further answer to my letter of {date} as an apology.",
-    "They tell me that nobody gets a further answer, but they have not read my letter of {date}.",
-    "You have evidently had second thoughts about my letter of {date}, to give it a further answer.",
-    "A further answer to my letter of {date}, and all for the one stamp.",
+    if has_had_advice {
+      "So here is a further answer to my letter of {date}."
+    } else {
+      "So here at last is the answer to my letter of {date}."
+    },
+    if has_had_advice {
+      "I had not expected to hear from you again, and now you send a further answer to my letter of {date}."
+    } else {
+      "I had quite given up my letter of {date} for lost, and at last you answer it."
+    },
+    if has_had_advice {
+      "Thank you for going to the trouble of a further answer to my letter of {date}."
+    } else {
+      "Thank you for getting round at last to an answer to my letter of {date}."
+    },
+    if has_had_advice {
+      "I see that my letter of {date} has been preying on your mind, for here is a further answer."
+    } else {
+      "I have run for the Gazette every Friday, and my letter of {date} has its answer at last."
+    },
+    if has_had_advice {
+      "I take this further answer to my letter of {date} as an apology."
+    } else {
+      "I blame the post, and not you, that the answer to my letter of {date} has come at last and not at first."
+    },
+    if has_had_advice {
+      "They tell me that nobody gets a further answer, but they have not read my letter of {date}."
+    } else {
+      "They told me that you would never answer my letter of {date}, and at last I can look them in the eye."
+    },
+    if has_had_advice {
+      "You have evidently had second thoughts about my letter of {date}, to give it a further answer."
+    } else {
+      "You have evidently given my letter of {date} much thought, to answer it at last."
+    },
+    if has_had_advice {
+      "A further answer to my letter of {date}, and all for the one stamp."
+    } else {
+      "An answer to my letter of {date} at last, and I had only just stopped sulking."
+    },
   ]
 }
 
