@@ -7,8 +7,8 @@ import ../rules/tray { leavers }
 import ../words/about
 import ../words/headline { headline, signed }
 import ./clipping { PrintedColumn }
-import ./follow_up_letter { Replies, unopened }
 import ./marks { column_marks }
+import ./replies { Replies, unopened }
 import ./town_map { OutcomeLegend, TownMap }
 
 // This many letters of each kind are open to begin with.

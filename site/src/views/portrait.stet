@@ -1,4 +1,5 @@
 // Faces. Each feature is read from a different part of a person's `looks`.
+import ../rules/advice { Outcome }
 import ../rules/town { Person }
 
 // `mood` is above zero for a smile, and below for a frown.
@@ -23,6 +24,12 @@ pub view Portrait(person: Person, mood: Int) {
       <path class="hair" d="M24 41Q28 36 32 38.5Q36 36 40 41Q35 41.5 32 40Q29 41.5 24 41Z"/>
     }
   </svg>
+}
+
+pub table mood_after(outcome: Outcome) -> Int {
+  :mended                  => 1
+  :passed_on or :unchanged => 0
+  :worsened or :exposed    => -1
 }
 
 pub view AuntPrudence() {

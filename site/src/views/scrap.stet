@@ -5,8 +5,7 @@ import ../rules/town { House }
 import ../words/about
 import ../words/notes { Piece, note_on_mistakes, note_on_writer, notes_on_readers, notes_on_tray }
 import ./clipping { PrintedColumn }
-import ./follow_up_letter { mood_after }
-import ./portrait { Portrait }
+import ./portrait { Portrait, mood_after }
 import ./symbols { OutcomeIcon }
 
 // The name of whoever is `followed` is underlined.

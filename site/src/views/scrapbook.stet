@@ -5,8 +5,8 @@ import ../rules/column { Column }
 import ../rules/review { columns_touching, totals_of }
 import ../rules/town { House, houses }
 import ../words/calendar { date_of }
-import ./follow_up_letter { Replies }
 import ./new_year { NewYearButton }
+import ./replies { Replies }
 import ./scrap { Scrap }
 
 pub view Scrapbook() {

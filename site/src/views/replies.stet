@@ -7,13 +7,7 @@ import ../words/about
 import ../words/cancellation { cancellation }
 import ../words/complaint { complaint }
 import ../words/follow_up { follow_up }
-import ./portrait { Portrait }
-
-pub table mood_after(outcome: Outcome) -> Int {
-  :mended                  => 1
-  :passed_on or :unchanged => 0
-  :worsened or :exposed    => -1
-}
+import ./portrait { Portrait, mood_after }
 
 // This draws no more than `most` letters of each kind.
 pub view Replies(column: Column, most: Int = town_size) {
