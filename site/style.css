@@ -19,6 +19,7 @@
   --rule: #d5c9ae;
   --pencil: #24509c;
   --red: #a72f25;
+  --ochre: #9a5a0c;
   --gold: #f0c35a;
   --lift: 0 1px 2px #0005, 0 6px 18px #0004;
 }
@@ -60,7 +61,7 @@ main { padding: 0; outline: none }
 
 /* Each outcome has one colour, wherever it appears. */
 .outcome.mended { --tone: #2c6e3b }
-.outcome.passed_on { --tone: #9a5a0c }
+.outcome.passed_on { --tone: var(--ochre) }
 .outcome.unchanged { --tone: #5c6470 }
 .outcome.worsened { --tone: var(--red) }
 .outcome.exposed { --tone: #7a2a78 }

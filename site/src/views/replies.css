@@ -8,6 +8,7 @@ header div { flex: 1 1 7.5rem }
 h3 { font-size: 1.05rem; font-weight: 700 }
 small { color: var(--faded-ink); font-size: .84rem }
 .stamp { flex: none; margin-left: auto; padding: .15rem .45rem; border: 3px double; color: var(--tone); font: 700 .78rem var(--typewriter); letter-spacing: .06em; text-transform: uppercase; rotate: 5deg }
+.complaint { --tone: var(--ochre) }
 .cancellation { --tone: var(--ink) }
 
 /* The reader has cut the advice out of the paper and pasted it in. */

@@ -20,7 +20,7 @@
 .outcome.plot { --pin: var(--tone); --on-pin: white; --window: #ffe27a }
 .outcome .halo { fill: color-mix(in srgb, var(--tone) 30%, transparent) }
 .legend .outcome { color: var(--tone); font-weight: 700 }
-.trail { fill: none; stroke: #9a5a0c; stroke-width: 2.5; stroke-dasharray: 1 6; stroke-linecap: round }
+.trail { fill: none; stroke: var(--ochre); stroke-width: 2.5; stroke-dasharray: 1 6; stroke-linecap: round }
 .ruled_out:not(.inspected) :is(.home, .pin) { opacity: .33 }
 .home, .pin { transition: opacity .3s }
 
