@@ -4,8 +4,9 @@ import ./rules/advice { Counsel, Manner }
 import ./rules/column { Draft }
 import ./rules/details { Topic, Treatment }
 import ./rules/game { Game, LetterId, Work }
+import ./rules/replay { replay }
 import ./rules/town { House }
-import ./rules/year { Issue, replay }
+import ./rules/year { Issue }
 
 pub table Place | label: Str {
   desk          | "Desk"

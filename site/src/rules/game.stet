@@ -6,8 +6,9 @@ import ./advice { Counsel, Manner, Reply }
 import ./column { Column, Draft }
 import ./details { Edits }
 import ./office_boy { office_boys_draft }
+import ./replay { is_played_out, reopens_as_it_was, replay }
 import ./town { House, surnames_in }
-import ./year { Issue, is_played_out, reopens_as_it_was, replay, weeks_in_year }
+import ./year { Issue, weeks_in_year }
 
 // Everyone's first year is in the same town, which opens with a ladder, a lodger and a sister.
 const first_seed = 90

@@ -1,7 +1,8 @@
 import ./game { Game }
+import ./replay { replay }
 import ./samples { a_year_of_play, only_baker, sample_column }
 import ./tray { Tray }
-import ./year { Issue, replay }
+import ./year { Issue }
 
 test "details and mended troubles sell copies, and harm loses them" {
   // Mrs Crumb is mended, Mr Spragg is worse off, and so is whoever gets Mr Mudge's lodger.

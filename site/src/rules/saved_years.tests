@@ -7,9 +7,10 @@ import json
 import sha256
 import ./column { Role }
 import ./game { Game }
-import ./samples { a_year_of_play }
+import ./replay { replay }
 import ./sales { circulation }
-import ./year { Year, replay }
+import ./samples { a_year_of_play }
+import ./year { Year }
 
 // The first writer is exposed, which decides who writes in the second half of the year.
 pub const one_exposure: [u8] = embed "saved_years/one_exposure.json"

@@ -1,7 +1,8 @@
 import ./column { Draft }
+import ./replay { replay }
 import ./samples { a_year_of_play }
 import ./saved_years { a_year_away, four_weeks_away, reopened }
-import ./year { Year, replay }
+import ./year { Year }
 
 // The ticket's five rules, in their order, on a plain list of those who are waiting.
 data Slip { house: House, grievance: Grievance, since: Int, waited: Int = 0 }

@@ -28,21 +28,6 @@ test "a letter that isn't in the postbag can't be answered" {
   expect year.week() == 1
 }
 
-test "a year is the same when it's replayed, up to any draft that can't be printed" {
-  var year = Year(7)
-  for _ in 0..5 {
-    _ = year.print(Draft {
-      writer: year.postbag[0],
-      edits: Edits { street: :cut, trade: :cut },
-      reply,
-    })
-  }
-
-  drafts = year.columns.map(column => column.draft)
-  expect replay(7, drafts) == year
-  expect replay(7, [drafts[0], drafts[0], drafts[1]]).week() == 2
-}
-
 test "an exposed writer doesn't write again for half a year" {
   var year = Year(7)
   writer = year.postbag[0]

@@ -5,7 +5,8 @@ import ../rules/advice { Counsel, Manner, Reply }
 import ../rules/column { Draft }
 import ../rules/details { Edits }
 import ../rules/game { Game }
-import ../rules/year { Issue, Year, replay }
+import ../rules/replay { replay }
+import ../rules/year { Issue, Year }
 
 pub const save_key = "aunt-prudence"
 
