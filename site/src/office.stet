@@ -4,6 +4,7 @@ import ./rules/advice { Counsel, Manner }
 import ./rules/column { Draft }
 import ./rules/details { Topic, Treatment }
 import ./rules/game { Game, LetterId, Work }
+import ./rules/pending { pending_in }
 import ./rules/replay { replay }
 import ./rules/town { House }
 import ./rules/year { Issue }
@@ -25,6 +26,7 @@ live seed = @saved.value.seed
 live drafts = @saved.value.drafts
 
 pub live year = replay(@seed, @drafts)
+pub live pending = pending_in(@year)
 pub live desk = @saved.value.desk
 
 pub live writer = if @desk.writer is some(house) and @year.postbag.has(house) {

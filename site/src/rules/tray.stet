@@ -2,6 +2,7 @@
 // changes, this is worked out from the column's roles, and has no say in them.
 import ./column { Column, Role }
 import ./town { House, houses, town_size }
+import ./year { Year }
 
 // How many further columns someone will wait through.
 pub const patience = 4
@@ -107,4 +108,13 @@ fn wait_after(column: Column, house: House) -> Wait? {
   }
 
   Wait { grievance, since: column.week }
+}
+
+// Whoever leaves the tray twice began a new wait in between, so no wait is paid or charged for
+// twice.
+pub proof fn ends_each_wait_once(year: Year, house: House, first: Int, later: Int) {
+  require 0 <= first < later < year.columns.size, leaving(year.columns[first], house) is not none
+  claim if year.columns[later].tray[house] is some(wait) { wait.since > year.columns[first].week }
+
+  if first + 1 < later { ends_each_wait_once(year, house, first, later - 1) }
 }

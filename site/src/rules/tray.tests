@@ -2,7 +2,6 @@ import ./column { Draft }
 import ./replay { replay }
 import ./samples { a_year_of_play }
 import ./saved_years { a_year_away, four_weeks_away, reopened }
-import ./year { Year }
 
 // The ticket's five rules, in their order, on a plain list of those who are waiting.
 data Slip { house: House, grievance: Grievance, since: Int, waited: Int = 0 }
@@ -85,15 +84,4 @@ test "a year goes just the same without the tray" (seed: Int) {
   expect with_tray.columns.any(column => column.tray != empty_tray())
   expect without.columns.map(column => (column.town, column.roles, column.passed_over))
     == with_tray.columns.map(column => (column.town, column.roles, column.passed_over))
-}
-
-test "a draft is said to reach just the others in the tray who then act on it" (seed: Int) {
-  var year = Year(seed)
-  for column in a_year_of_play(seed).columns {
-    expect year.reached_in_tray(column.draft.writer, column.details).sorted()
-      == column.mistaken_readers()
-        .map(reader => reader.house)
-        .filter(house => year.tray[house] is not none)
-    expect year.print(column.draft)
-  }
 }

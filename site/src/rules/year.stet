@@ -2,11 +2,9 @@
 import random { Rng }
 import ./aftermath { is_consequence, is_told, town_after }
 import ./column { Column, Draft, publish }
-import ./details { Detail, all_fit }
-import ./forecast { forecast }
 import ./past { Past, past_after_column }
 import ./town { House, Person, Town, generate, houses, town_size }
-import ./tray { Tray, Wait, empty_tray, is_tray_after, leaving, tray_after }
+import ./tray { Tray, empty_tray, is_tray_after, tray_after }
 
 pub const weeks_in_year = 52
 const letters_a_week = 3
@@ -75,57 +73,6 @@ pub fn Year.next_issue(self) -> Issue {
 }
 
 pub fn Year.is_over(self) -> Bool { @columns.size == weeks_in_year }
-
-// Someone in the tray, as they are this week.
-pub data Pending { key house: House, person: Person, wait: Wait, columns_left: Int }
-
-// Those with the fewest columns left come first, and among them those who were passed over.
-pub fn Year.pending(self) -> List<Pending> {
-  claim every house: House {
-    result.any(row => row.house == house) == (@tray[house] is not none)
-  }
-
-  claim every row in result {
-    row.person == @town[row.house]
-      and row.person.is_trouble_known
-      and @tray[row.house] == row.wait
-      and row.columns_left == 4 - (@columns.size - row.wait.since)
-  }
-
-  claim every later in 0..result.size {
-    every earlier in 0..later {
-      result[earlier].house != result[later].house
-        and result[earlier].columns_left <= result[later].columns_left
-    }
-  }
-
-  houses()
-    .filter_map(house => {
-      wait = try @tray[house]
-      Pending { house, person: @town[house], wait, columns_left: wait.columns_left(@week()) }
-    })
-    .sorted_by(pending => (pending.columns_left, pending.wait.grievance != :passed_over))
-}
-
-// The others in the tray whom a letter with these details would reach, in the tray's order.
-pub fn Year.reached_in_tray(self, writer: House, details: [Detail]) -> List<House> {
-  claim every house: House {
-    result.has(house)
-      == (@tray[house] is not none and house != writer and all_fit(details, @town[house].situation))
-  }
-
-  sure = forecast(@town, writer, details).sure
-  @pending().map(pending => pending.house).filter(house => sure.has(house))
-}
-
-// Whoever leaves the tray twice began a new wait in between, so no wait is paid or charged for
-// twice.
-pub proof fn ends_each_wait_once(year: Year, house: House, first: Int, later: Int) {
-  require 0 <= first < later < year.columns.size, leaving(year.columns[first], house) is not none
-  claim if year.columns[later].tray[house] is some(wait) { wait.since > year.columns[first].week }
-
-  if first + 1 < later { ends_each_wait_once(year, house, first, later - 1) }
-}
 
 // Returns false, and changes nothing, unless the draft answers a letter that's waiting.
 pub fn Year.print(edit self, draft: Draft) -> Bool {

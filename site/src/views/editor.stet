@@ -2,6 +2,7 @@
 import ../office
 import ../rules/details { printed_details }
 import ../rules/forecast { forecast }
+import ../rules/pending { reached_in_tray }
 import ../rules/sales { worth_of_details }
 import ../rules/town { House, surnames_in }
 import ../words/about
@@ -21,7 +22,7 @@ pub view Editor(house: House) {
   live details = printed_details(@writer.situation, office.work.edits)
   live foreseen = forecast(office.year.town, house, @details)
   live marks = forecast_marks(house, @foreseen)
-  live reached = office.year.reached_in_tray(house, @details)
+  live reached = reached_in_tray(office.year, house, @details)
   live names = surnames_in(office.work.own_words, office.year.town)
 
   action send() {
@@ -51,7 +52,7 @@ pub view Editor(house: House) {
       </header>
       <MarkedLetter writer={@writer} letter={@letter} edits={office.work.edits}/>
       <Outlook town={office.year.town} writer={@writer.name()} forecast={@foreseen}/>
-      if office.year.pending().any(pending => pending.house != house) {
+      if office.pending.any(pending => pending.house != house) {
         <p class="reach" class.missed={@reached.is_empty()} role="status">
           if @reached.is_empty() {
             "This reaches nobody else in the tray."

@@ -23,7 +23,7 @@ action leave_for(weeks: Int) {
 }
 
 fn left_behind() -> Text {
-  waiting = office.year.pending().size
+  waiting = office.pending.size
   begun = office.year.postbag.count(house => office.work_on(house).is_begun())
   var warnings = ""
   if waiting > 0 {

@@ -2,8 +2,8 @@
 import fields
 import extra/data_table
 import ../office
+import ../rules/pending { Pending }
 import ../rules/town { Town, town_size }
-import ../rules/year { Pending }
 import ../words/about
 import ../words/calendar { date_of }
 
@@ -24,7 +24,7 @@ fn slip_for(pending: Pending, town: Town) -> Slip {
 }
 
 pub view PendingTray() {
-  live slips = office.year.pending().map(pending => slip_for(pending, office.year.town))
+  live slips = office.pending.map(pending => slip_for(pending, office.year.town))
 
   <section id="tray" class="sheet tray">
     <header>

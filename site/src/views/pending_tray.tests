@@ -1,5 +1,6 @@
 import test_tabs { BrowserTab, css, open_tab, role }
 import ../rules/details { Edits }
+import ../rules/pending { pending_in }
 import ../rules/samples { all_cut }
 import ../rules/saved_years { a_year_away, four_weeks_away }
 import ./playing {
@@ -137,9 +138,9 @@ test "a finished year from before the tray ends as it did" {
 test "later in the year, the tray gives each person's present trouble, which was confided" {
   (tab, year) = open_after(each(9, 30))
   tab.click("Next")
-  expect year.pending().size > 5
-    and year.pending().all(row => year.town[row.house].is_trouble_known)
-  expect tab.texts(css("#tray td:nth-child(-n + 2)")) == year.pending().flat_map(row => {
+  rows = pending_in(year)
+  expect rows.size > 5 and rows.all(row => year.town[row.house].is_trouble_known)
+  expect tab.texts(css("#tray td:nth-child(-n + 2)")) == rows.flat_map(row => {
     (name, facts) = (year.town[row.house].name(), year.town[row.house].situation)
     [
       "{name} {row.house % 10 + 1} {facts.street.label}, a {facts.trade.name} who keeps {facts.pet.label}",

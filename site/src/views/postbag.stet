@@ -13,7 +13,7 @@ import ./town_map { TownMap, TroubleLegend }
 
 pub view Postbag() {
   live marks = postbag_marks(office.year.postbag)
-  live waiting = office.year.pending().size
+  live waiting = office.pending.size
 
   <div class="spread">
     <div class="papers">

@@ -30,7 +30,7 @@ pub view YearEnd() {
         <p class="typed">
           "Madam, we began the year selling {opening_circulation} copies, and end it selling {@copies.with_commas()}. {remark}"
         </p>
-        <p class="typed tray-count">{account_of_tray(@columns, office.year.pending().size)}</p>
+        <p class="typed tray-count">{account_of_tray(@columns, office.pending.size)}</p>
         <CirculationChart figures={circulations(@columns)}/>
         <ul>
           if most_suggestible(@columns) is some(winner) {
