@@ -3,14 +3,11 @@ import random { Rng }
 import ./aftermath { is_consequence, is_told, town_after }
 import ./column { Column, Draft, publish }
 import ./past { Past, past_after_column }
-import ./town { House, Person, Town, generate, houses, town_size }
+import ./queue { Queue, are_different, letters_a_week }
+import ./town { House, Person, Town, generate, town_size }
 import ./tray { Tray, empty_tray, is_tray_after, tray_after }
 
 pub const weeks_in_year = 52
-const letters_a_week = 3
-
-// Someone who was exposed joins the queue of writers this many weeks late.
-const weeks_of_sulking = 26
 
 pub type Year {
   pub readonly seed: Int,
@@ -19,8 +16,7 @@ pub type Year {
   // The people whose letters are waiting this week.
   pub readonly postbag: List<House>,
   pub readonly tray: Tray,
-  // For each person who has been heard from, the week in which they went back in the queue.
-  queued_in: Map<House, Int>,
+  queue: Queue,
 }
   claim @columns.size <= weeks_in_year
   claim every i, column in @columns { column.week == i + 1 }
@@ -54,9 +50,9 @@ pub fn Year.new(seed: Int) -> Year {
   claim result.seed == seed and result.columns.is_empty()
 
   var rng = random.stream(seed, 0)
-  var town: Town = generate(edit rng), queued_in = Map<House, Int>()
-  postbag = next_postbag(edit town, edit queued_in, 1, edit rng)
-  Year { seed, town, postbag, tray: empty_tray(), queued_in }
+  var town: Town = generate(edit rng), queue = Queue()
+  postbag = fill_postbag(edit town, edit queue, 1, edit rng)
+  Year { seed, town, postbag, tray: empty_tray(), queue }
 }
 
 pub fn Year.drafts(self) -> List<Draft> { @columns.map(column => column.draft) }
@@ -124,71 +120,34 @@ pub fn Year.print(edit self, draft: Draft) -> Bool {
   column = publish(@week(), @town, draft, edit rng, passed_over: passed_over, tray: @tray)
   @town = town_after(column, edit rng)
   @tray = tray_after(column)
-  for response in column.responses() {
-    delay = if response.outcome == :exposed { weeks_of_sulking } else { 0 }
-    send_to_back_of_queue(edit @queued_in, response.house, column.week + delay)
-  }
-
+  @queue.note_follow_ups(column)
   @columns.push(column)
   @postbag = if @columns.size == weeks_in_year {
     []
   } else {
-    next_postbag(edit @town, edit @queued_in, @columns.size + 1, edit rng)
+    fill_postbag(edit @town, edit @queue, @columns.size + 1, edit rng)
   }
 
   true
 }
 
-// The next letters are from those who have been quiet longest, and are about different troubles.
-fn next_postbag(
-  edit town: Town,
-  edit queued_in: Map<House, Int>,
-  week: Int,
-  edit rng: Rng,
-) -> List<House> {
+fn fill_postbag(edit town: Town, edit queue: Queue, week: Int, edit rng: Rng) -> List<House> {
   claim result.size == letters_a_week and are_different(result)
   claim only_confided(old town, town, result)
 
-  var queue = houses()
-  rng.shuffle(edit queue)
-  queue.sort_by(house => queued_in.get(house) else 0)
-
-  // The queue has at least three different people in it, so the postbag can always be filled.
-  prove houses()[0] == 0 and houses()[1] == 1 and houses()[2] == 2
-  prove queue.has(0) and queue.has(1) and queue.has(2)
-
-  var postbag = List<House>()
-  for house in queue {
-    if postbag.size == letters_a_week { break }
-    trouble = town[house].situation.trouble
-    if postbag.any(other => town[other].situation.trouble == trouble) { continue }
-
-    postbag.push(house)
-    send_to_back_of_queue(edit queued_in, house, week)
-  }
-
-  // Advice can leave the town with too few kinds of trouble. Those who then make up the number keep
-  // their place in the queue, so that years which were saved without them replay as they did.
-  for at, house in queue {
-    invariant every i in 0..at { postbag.has(queue[i]) }
-
-    if postbag.size == letters_a_week { break }
-    if not postbag.has(house) { postbag.push(house) }
-  }
-
-  prove postbag.size == letters_a_week or (postbag.has(0) and postbag.has(1) and postbag.has(2))
-  for at, house in postbag {
-    invariant only_confided(old town, town, postbag[..at])
-
-    town[house].is_trouble_known = true
-  }
-
-  postbag
+  writers = queue.next_writers(town, edit rng)
+  for house in writers.due { queue.send_to_back(house, week) }
+  confide_troubles(edit town, writers.all)
+  writers.all
 }
 
-spec fn are_different(writers: [House]) -> Bool {
-  every later in 0..writers.size {
-    every earlier in 0..later { writers[earlier] != writers[later] }
+fn confide_troubles(edit town: Town, writers: [House]) {
+  claim only_confided(old town, town, writers)
+
+  for at, house in writers {
+    invariant only_confided(old town, town, writers[..at])
+
+    town[house].is_trouble_known = true
   }
 }
 
@@ -200,8 +159,4 @@ spec fn only_confided(before: Town, after: Town, writers: [House]) -> Bool {
       is_trouble_known: before[house].is_trouble_known or writers.has(House(house)),
     }
   }
-}
-
-fn send_to_back_of_queue(edit queued_in: Map<House, Int>, house: House, week: Int) {
-  queued_in[house] = max(week, queued_in.get(house) else 0)
 }
