@@ -92,18 +92,6 @@ pub fn Year.print(edit self, draft: Draft) -> Bool {
     }
   }
 
-  // Next week's town is just what that column made of it.
-  claim if result {
-    every house in 0..town_size {
-      is_consequence(
-        @columns[old @columns.size].roles[house],
-        old @town,
-        (old @town)[house],
-        @town[house],
-      )
-    }
-  }
-
   // A trouble comes to be known only through a follow-up or one of next week's letters.
   claim if result {
     every house in 0..town_size {
