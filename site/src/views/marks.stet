@@ -15,6 +15,8 @@ pub type Mark =
   | responded(Outcome)
   | inherited(from: House)
 
+pub fn no_marks() -> List<Mark> { houses().map(_ => Mark.unmarked) }
+
 pub fn postbag_marks(postbag: [House]) -> List<Mark> {
   houses().map(house => if postbag.has(house) { Mark.writer } else { :unmarked })
 }

@@ -3,9 +3,10 @@ import ../office
 import ../rules/column { Column }
 import ../rules/review { Winner, most_followed, most_put_upon, most_suggestible, total_leavers }
 import ../rules/sales { circulation, circulations, opening_circulation }
+import ../rules/town { House }
 import ../words/calendar { date_of }
 import ./circulation_chart { CirculationChart }
-import ./marks { postbag_marks }
+import ./marks { no_marks }
 import ./new_year { NewYearButton }
 import ./portrait { Portrait }
 import ./town_map { TownMap }
@@ -34,19 +35,19 @@ pub view YearEnd() {
         <CirculationChart figures={circulations(@columns)}/>
         <ul>
           if most_suggestible(@columns) is some(winner) {
-            <Prize title="Most suggestible" winner={winner}>
+            <Prize title="Most suggestible" house={winner.house}>
               "took someone else’s advice {times(winner)}."
             </Prize>
           }
           if most_put_upon(@columns) is some(winner) {
-            <Prize title="Most put upon" winner={winner}>
+            <Prize title="Most put upon" house={winner.house}>
               "was left worse off {times(winner)}."
             </Prize>
           }
           if most_followed(@columns) is some(column) {
-            winner = Winner { house: column.draft.writer, times: column.mistaken_readers().size }
-            <Prize title="Most widely followed column" winner={winner}>
-              "was in print on {date_of(column.week)}, and {winner.times.with_noun("other reader", "other readers")} acted."
+            readers = column.mistaken_readers().size
+            <Prize title="Most widely followed column" house={column.draft.writer}>
+              "was in print on {date_of(column.week)}, and {readers.with_noun("other reader", "other readers")} acted."
             </Prize>
           }
         </ul>
@@ -57,7 +58,7 @@ pub view YearEnd() {
       </footer>
     </div>
     <aside>
-      <TownMap town={office.year.town} week={office.year.week()} marks={postbag_marks([])}>
+      <TownMap town={office.year.town} week={office.year.week()} marks={no_marks()}>
         <p>"The town as you leave it. The cheerful have sunflowers, and the low have a cloud."</p>
       </TownMap>
     </aside>
@@ -74,8 +75,8 @@ fn times(winner: Winner) -> Text {
   if winner.times == 1 { "once" } else { "{winner.times} times" }
 }
 
-view Prize(title: Str, winner: Winner, children: view()) {
-  live person = office.year.town[winner.house]
+view Prize(title: Str, house: House, children: view()) {
+  live person = office.year.town[house]
 
   <li>
     <Portrait person={@person} mood={@person.spirits}/>
