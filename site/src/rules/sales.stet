@@ -1,6 +1,7 @@
 // How each column moves the Gazette's circulation, which is the player's score.
 import ./column { Column }
 import ./details { Edits, Topic, Treatment }
+import ./town { House }
 import ./tray { leavers }
 
 pub const opening_circulation = 500
@@ -16,7 +17,8 @@ pub table Reason | label: Str                    | copies: Int {
   gave_up        | "Gave up waiting"             | -8
 }
 
-pub data Entry { key reason: Reason, count: Int }
+// An entry for the tray also says who left it.
+pub data Entry { key reason: Reason, count: Int, leavers: List<House> = [] }
 
 pub fn Entry.copies(self) -> Int { @count * @reason.copies }
 
@@ -31,9 +33,10 @@ pub fn worth_of_details(edits: Edits) -> Int {
 }
 
 pub fn entries(column: Column) -> List<Entry> {
+  (settled, gave_up) = (leavers(column, :settled), leavers(column, :gave_up))
   all = usual_entries(column) + [
-    Entry { reason: :settled, count: leavers(column, :settled).size },
-    Entry { reason: :gave_up, count: leavers(column, :gave_up).size },
+    Entry { reason: :settled, count: settled.size, leavers: settled },
+    Entry { reason: :gave_up, count: gave_up.size, leavers: gave_up },
   ]
   all.filter(entry => entry.count > 0)
 }

@@ -48,6 +48,8 @@ pub fn Person.name(self) -> Text {
   "{title} {@surname}"
 }
 
+pub fn Person.is_man(self) -> Bool { @title == :mr }
+
 // The townspeople's surnames that are in this text, in either case, with no other letter touching.
 pub fn surnames_in(text: Str, town: Town) -> List<Text> {
   words = unicode.split_where(text, c => not unicode.is_letter(c))

@@ -3,7 +3,8 @@ import ./replay { replay }
 import ./samples { a_year_of_play }
 import ./saved_years { a_year_away, four_weeks_away, reopened }
 
-// The ticket's five rules, in their order, on a plain list of those who are waiting.
+// The five rules under "The pending tray" in README.md, in their order, on a plain list of those
+// who are waiting.
 data Slip { house: House, grievance: Grievance, since: Int, waited: Int = 0 }
 
 data PlainTray {

@@ -3,9 +3,9 @@ import ../office
 import ../rules/column { Column }
 import ../rules/sales { change_in_circulation, entries, net_copies }
 import ../rules/town { town_size }
-import ../rules/tray { leavers }
 import ../words/about
-import ../words/headline { headline, signed }
+import ../words/headline { headline }
+import ../words/numbers { with_sign }
 import ./clipping { PrintedColumn }
 import ./marks { column_marks }
 import ./replies { Replies, unopened }
@@ -61,20 +61,19 @@ view Sales(column: Column) {
       <div>
         <dt>
           {entry.reason.label} if entry.count > 1 { " × {entry.count}" }
-          if entry.reason is :settled | :gave_up {
-            who = leavers(column, if entry.reason == :settled { :settled } else { :gave_up })
-            " " <small>"({about.names(column.town, who)})"</small>
+          if not entry.leavers.is_empty() {
+            " " <small>"({about.names(column.town, entry.leavers)})"</small>
           }
         </dt>
-        <dd class.loss={entry.copies() < 0}>{signed(entry.copies())}</dd>
+        <dd class.loss={entry.copies() < 0}>{with_sign(entry.copies())}</dd>
       </div>
     }
     if @spared > 0 {
-      <div><dt>"No readers left to lose"</dt><dd>{signed(@spared)}</dd></div>
+      <div><dt>"No readers left to lose"</dt><dd>{with_sign(@spared)}</dd></div>
     }
     <div class="net">
       <dt>"Change in circulation"</dt>
-      <dd class.loss={@change < 0}>{signed(@change)}</dd>
+      <dd class.loss={@change < 0}>{with_sign(@change)}</dd>
     </div>
   </dl>
 }

@@ -5,8 +5,8 @@ import ../rules/facts { Temper, Trouble }
 import ../rules/sales { Reason }
 import ../rules/tray { patience }
 import ../words/about
-import ../words/headline { signed }
 import ../words/maxims { maxim_on_temper, maxim_on_trouble }
+import ../words/numbers { with_sign }
 import ./directory { Directory }
 import ./symbols { OutcomeIcon, TroubleIcon }
 
@@ -52,7 +52,7 @@ view Method() {
   <h3>"What each is worth, in copies"</h3>
   <ul class="prices">
     for reason in Reason.all {
-      <li><b>{signed(reason.copies)}</b><span>{reason.label}</span></li>
+      <li><b>{with_sign(reason.copies)}</b><span>{reason.label}</span></li>
     }
   </ul>
 }

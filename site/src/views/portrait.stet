@@ -5,7 +5,7 @@ import ../rules/town { Person }
 // `mood` is above zero for a smile, and below for a frown.
 pub view Portrait(person: Person, mood: Int) {
   live looks = person.looks
-  live is_man = person.title == :mr
+  live is_man = person.is_man()
 
   <svg
     class="portrait skin-{@looks / 7 % 5} hair-{@looks / 35 % 5} cloth-{@looks / 175 % 5}"

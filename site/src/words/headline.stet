@@ -6,12 +6,8 @@ pub fn headline(column: Column) -> Text {
   readers = column.mistaken_readers()
   match readers {
     [] => "Everybody knows that it was {column.writer().name()}"
-    [reader] => "{reader.person.name()} thought it was about {if reader.person.title == :mr { "him" } else { "her" }}"
+    [reader] => "{reader.person.name()} thought it was about {if reader.person.is_man() { "him" } else { "her" }}"
     _ if readers.size == town_size - 1 => "The entire town thought it was about them"
     else => "{readers.size} other readers thought it was about them"
   }
-}
-
-pub fn signed(copies: Int) -> Text {
-  if copies < 0 { "−{-copies}" } else { "+{copies}" }
 }

@@ -17,7 +17,7 @@ pub fn note_on_writer(column: Column) -> List<Piece> {
     :unchanged => ("After all that, things are", [])
     :worsened => ("I am sorry to say that things were", [])
     :exposed =>
-      ("Too much was left in, and {if is_man(writer.person) { "he" } else { "she" }} was", [])
+      ("Too much was left in, and {if writer.person.is_man() { "he" } else { "she" }} was", [])
   }
 
   start: List<Piece> = [
@@ -116,8 +116,6 @@ fn in_a_row(items: [List<Piece>], before_last: Str) -> List<Piece> {
   pieces
 }
 
-fn is_man(person: Person) -> Bool { person.title == :mr }
-
 fn own_trouble(person: Person) -> Text {
-  "{if is_man(person) { "his" } else { "her" }} {person.situation.trouble.label}"
+  "{if person.is_man() { "his" } else { "her" }} {person.situation.trouble.label}"
 }
