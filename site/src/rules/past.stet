@@ -29,13 +29,13 @@ pub fn past_before_column(column: Column, house: House) -> Past {
   Past { ..earlier, has_written: earlier.has_written or is_in_postbag }
 }
 
-// That, and the column itself. This is the next week's `Person.past`.
+// The earlier weeks, that postbag and the column itself. This is the next week's `Person.past`.
 pub fn past_after_column(column: Column, house: House) -> Past {
-  (before, role) = (past_before_column(column, house), column.roles[house])
+  (earlier, role) = (column.town[house].past, column.roles[house])
   Past {
-    has_written: before.has_written or role != :bystander,
-    has_suffered: before.has_suffered or role.is_harmed() or role == :took_personally(:exposed),
-    last_acted: if role is :took_personally(_) { some(column.week) } else { before.last_acted },
+    has_written: earlier.has_written or role != :bystander or column.passed_over.has(house),
+    has_suffered: earlier.has_suffered or role.is_harmed() or role == :took_personally(:exposed),
+    last_acted: if role is :took_personally(_) { some(column.week) } else { earlier.last_acted },
   }
 }
 
