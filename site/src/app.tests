@@ -9,6 +9,20 @@ import ./views/saves { open_after, open_saved }
 
 with test_tabs
 
+test "the first week goes as README.md shows it" {
+  tab = open_tab("/")
+  tab.click("Answer Mrs Pargeter")
+  expect tab.texts(css(".circulation, .outlook strong")) == ["500", "Mrs Pargeter will be exposed."]
+  pencil(tab, Edits { trade: :cut, pet: :cut })
+  expect tab.texts(css(".outlook strong")) == ["Mrs Pargeter is safe."]
+  print(tab, counsel: bill, manner: flattery)
+  expect tab.texts(css(".follow-up h3"))
+    == ["Mrs Pargeter", "Mr Chudley", "Dr Okafor", "Mr Rumbold"]
+  expect tab.texts(css(".circulation, .stamp")) == ["528", "mended", "mended", "mended", "mended"]
+  tab.click("Next")
+  expect tab.texts(css("#tray td:first-child b")) == ["Miss Quill", "Miss Thring"]
+}
+
 test "a whole year can be played by hand, and every follow-up quotes its own column" {
   set_time_limit(12m)
   tab = open_tab("/")
