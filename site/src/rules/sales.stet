@@ -1,8 +1,7 @@
 // How each column moves the Gazette's circulation, which is the player's score.
 import ./column { Column }
 import ./details { Edits, Topic, Treatment }
-import ./town { House }
-import ./tray { leavers }
+import ./tray { Leaving, leavers }
 
 pub const opening_circulation = 500
 
@@ -17,8 +16,8 @@ pub table Reason | label: Str                    | copies: Int {
   gave_up        | "Gave up waiting"             | -8
 }
 
-// An entry for the tray also says who left it.
-pub data Entry { key reason: Reason, count: Int, leavers: List<House> = [] }
+// An entry that counts people who left the tray says how they left it.
+pub data Entry { key reason: Reason, count: Int, leaving: Leaving? = none }
 
 pub fn Entry.copies(self) -> Int { @count * @reason.copies }
 
@@ -33,10 +32,9 @@ pub fn worth_of_details(edits: Edits) -> Int {
 }
 
 pub fn entries(column: Column) -> List<Entry> {
-  (settled, gave_up) = (leavers(column, :settled), leavers(column, :gave_up))
   all = usual_entries(column) + [
-    Entry { reason: :settled, count: settled.size, leavers: settled },
-    Entry { reason: :gave_up, count: gave_up.size, leavers: gave_up },
+    Entry { reason: :settled, count: leavers(column, :settled).size, leaving: :settled },
+    Entry { reason: :gave_up, count: leavers(column, :gave_up).size, leaving: :gave_up },
   ]
   all.filter(entry => entry.count > 0)
 }

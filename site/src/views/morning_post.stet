@@ -3,6 +3,7 @@ import ../office
 import ../rules/column { Column }
 import ../rules/sales { change_in_circulation, entries, net_copies }
 import ../rules/town { town_size }
+import ../rules/tray { leavers }
 import ../words/about
 import ../words/headline { headline }
 import ../words/numbers { with_sign }
@@ -61,8 +62,8 @@ view Sales(column: Column) {
       <div>
         <dt>
           {entry.reason.label} if entry.count > 1 { " × {entry.count}" }
-          if not entry.leavers.is_empty() {
-            " " <small>"({about.names(column.town, entry.leavers)})"</small>
+          if entry.leaving is some(how) {
+            " " <small>"({about.names(column.town, leavers(column, how))})"</small>
           }
         </dt>
         <dd class.loss={entry.copies() < 0}>{with_sign(entry.copies())}</dd>

@@ -2,7 +2,6 @@ import test_tabs { BrowserTab, css, open_tab }
 import ../rules/details { Edits }
 import ../rules/samples { all_cut }
 import ../rules/town { House }
-import ../rules/tray { leavers }
 import ./playing {
   after_a_month_away, after_months_away, after_the_lodger, aim_at_miss_quill, aim_at_miss_thring,
   bill, cake, first_letter, flattery, job, kinds_shown, last_word, marked, pencil, print,
