@@ -46,7 +46,7 @@ A reader acts on a column just when every printed detail fits them, so with all 
 acts. The writer is **exposed** just when the details fit nobody else.
 
 A forecast says whether the writer is safe. It's in doubt only about troubles that you don't know, and
-gives none away. The press asks first just when an exposure is certain.
+gives none away. The press asks first just when an exposure is certain, and names the writer.
 
 A letter whose street was kept is signed like "— Much Provoked, of Church Walk" wherever it appears, and
 any other has its pen name alone. It's always "of", with ordinary capitals and no house number, and it
@@ -171,8 +171,8 @@ of what happened.
 - Three different people write each week, and each column records who was passed over. After the first
   week, no trouble becomes known without a letter.
 - Work on one letter changes no other, in any week, and the press and a holiday leave none.
-- The rules on what's printed, who acts, who is exposed and which street is signed hold. The details are
-  true of the writer, and each reader who acts is listed once, with their own outcome.
+- The rules hold on which details are printed, who acts, who is exposed and which street is signed. The
+  details are true of the writer, and each reader who acts is listed once, with their own outcome.
 - The forecast never misleads, and keeps its secrets.
 - Every trouble has a reply, advice is remembered only where it suits, and quotations are exact.
 - Your column is refused if a surname was found in its last word.
@@ -181,7 +181,8 @@ of what happened.
   in one wait. It has no say in who acts, who is exposed or how the advice turns out.
 - The tray's list has everyone once, with their present, confided trouble, and the fewest columns left
   first. It's right about whom a letter would reach.
-- The tray's two prices are paid as given, and an exposure always scores below zero.
+- The tray's two prices are paid as given, an exposure always scores below zero, and the circulation is
+  never negative.
 - Each person's past is just what the earlier columns did: whether they've written, whether they've been
   harmed or exposed, and whether they've acted since their wait began.
 - The press adds one column, and a holiday adds Cyril's. Neither changes an earlier one, or does anything
